@@ -1,0 +1,60 @@
+// How a shape's volume is spread, and the formulas for the simple solids.
+//
+// The spread is kept as a covariance: the mean of r times r transposed, where r runs from the
+// center to a point of the shape. Inertia follows from it by additions alone. Going the other way
+// takes a subtraction, which would lose the thickness of a thin plate or rod.
+
+import math { pi }
+import vectors { vec3 }
+import extra/space
+
+pub type Vec3 = vectors.Vec3<F64>
+pub type Mat3 = space.Mat3<F64>
+pub type Quat = space.Quat<F64>
+
+pub data Moments { volume: F64, center: Vec3, covariance: Mat3 }
+
+pub fn of_box(size: Vec3) -> Moments { centered(size.x * size.y * size.z, size * size / 12.0) }
+
+pub fn of_cylinder(radius: F64, height: F64) -> Moments {
+  across = radius * radius / 4.0
+  centered(pi * radius * radius * height, vec3(across, across, height * height / 12.0))
+}
+
+pub fn of_sphere(radius: F64) -> Moments {
+  variance = radius * radius / 5.0
+  centered(4.0 / 3.0 * pi * radius * radius * radius, vec3(variance, variance, variance))
+}
+
+fn centered(volume: F64, variances: Vec3) -> Moments {
+  Moments { volume, center: Vec3.zero(), covariance: Mat3.from_scale(variances) }
+}
+
+// Rotates the shape about the origin. The quaternion has to have a length of 1.
+pub fn Moments.turned(self, turn: Quat) -> Moments {
+  rotation = Mat3.from_quat(turn)
+  covariance = rotation.times(@covariance).times(rotation.transpose())
+
+  // Rounding leaves the product slightly asymmetric.
+  symmetric = (covariance + covariance.transpose()) / 2.0
+  Moments { ..self, center: rotation.apply(@center), covariance: symmetric }
+}
+
+// Returns the inertia tensor, about its center, of a body with this mass and covariance.
+pub fn inertia(mass: F64, covariance: Mat3) -> Mat3 {
+  var tensor = -covariance
+  tensor.x.x = covariance.y.y + covariance.z.z
+  tensor.y.y = covariance.x.x + covariance.z.z
+  tensor.z.z = covariance.x.x + covariance.y.y
+  tensor * mass
+}
+
+// Returns v times v transposed.
+pub fn outer_square(v: Vec3) -> Mat3 { Mat3 { x: v * v.x, y: v * v.y, z: v * v.z } }
+
+// Returns the sum of the diagonal. For a covariance, that's the mean squared distance from the
+// center.
+pub fn diagonal_sum(matrix: Mat3) -> F64 { matrix.x.x + matrix.y.y + matrix.z.z }
+
+// Whether a positive amount has escaped both overflow and underflow, with all of its digits.
+pub fn is_in_range(amount: F64) -> Bool { F64.smallest_normal() <= amount <= F64.max_value() }

@@ -1,0 +1,65 @@
+import mass { Mat3, Part, Properties, Quat, Vec3 }
+import random { Rng }
+import vectors { vec3 }
+
+pub fn is_close(actual: F64, expected: F64, tolerance: F64 = 1e-12) -> Bool {
+  (actual - expected).abs() <= tolerance * expected.abs()
+}
+
+pub fn is_close_matrix(actual: Mat3, expected: Mat3, tolerance: F64 = 1e-12) -> Bool {
+  matrix_size(actual - expected) <= tolerance * matrix_size(expected)
+}
+
+fn matrix_size(matrix: Mat3) -> F64 { matrix.x.length() + matrix.y.length() + matrix.z.length() }
+
+// Whether two bodies move in the same way. Their volumes may differ.
+pub fn moves_like(actual: Properties, expected: Properties, tolerance: F64 = 1e-12) -> Bool {
+  length = expected.center.length() + (matrix_size(expected.inertia) / expected.mass).sqrt()
+  is_close(actual.mass, expected.mass, tolerance)
+    and (actual.center - expected.center).length() <= tolerance * length
+    and is_close_matrix(actual.inertia, expected.inertia, tolerance)
+}
+
+pub fn is_same_body(actual: Properties, expected: Properties, tolerance: F64 = 1e-12) -> Bool {
+  is_close(actual.volume, expected.volume, tolerance) and moves_like(actual, expected, tolerance)
+}
+
+pub fn diagonal(x: F64, y: F64, z: F64) -> Mat3 { Mat3.from_scale(vec3(x, y, z)) }
+
+pub fn turn_about(axis: Vec3, angle: F64) -> Quat {
+  Quat.from_axis_angle(axis, angle) else panic("the axis has a length")
+}
+
+// Rotates a whole assembly about the origin, and then shifts it.
+pub fn moved(parts: [Part], turn: Quat, shift: Vec3) -> List<Part> {
+  parts.map(part => Part { ..part, at: turn.rotate(part.at) + shift, turn: turn.times(part.turn) })
+}
+
+pub fn random_size(edit rng: Rng) -> F64 { 0.1 + 3.0 * rng.float() }
+
+pub fn random_point(edit rng: Rng) -> Vec3 {
+  (vec3(rng.float(), rng.float(), rng.float()) - 0.5) * 10.0
+}
+
+pub fn random_turn(edit rng: Rng) -> Quat { turn_about(random_point(edit rng), 7.0 * rng.float()) }
+
+pub fn random_solid(edit rng: Rng) -> Part {
+  shape: mass.Shape = match rng.below(3) {
+    0 => :box(random_size(edit rng), random_size(edit rng), random_size(edit rng))
+    1 => :cylinder(random_size(edit rng), random_size(edit rng))
+    else => :sphere(random_size(edit rng))
+  }
+
+  Part {
+    shape,
+    density: random_size(edit rng),
+    at: random_point(edit rng),
+    turn: random_turn(edit rng),
+  }
+}
+
+pub fn random_assembly(edit rng: Rng) -> List<Part> {
+  var parts = List<Part>()
+  for _ in 0..=rng.below(5) { parts.push(random_solid(edit rng)) }
+  parts
+}
