@@ -1,4 +1,4 @@
-// Computes the volume, center of mass and inertia of an assembly of solids.
+// Computes the volume, center of mass, inertia and spin axes of an assembly of solids.
 //
 //     head = mass.Part { shape: :box(0.12, 0.04, 0.04), density: 7850.0, at: vec3(0.0, 0.0, 0.17) }
 //     handle = mass.Part { shape: :cylinder(0.015, 0.3), density: 700.0 }
@@ -8,8 +8,10 @@
 
 pub module
 
+import arrays
 import ./physics/body { Piece }
 import ./physics/moments { Moments, diagonal_sum, is_in_range }
+import ./physics/principal { Principal }
 
 pub type Vec3 = moments.Vec3
 pub type Mat3 = moments.Mat3
@@ -25,7 +27,34 @@ pub data Part { shape: Shape, density: F64, at: Vec3 = Vec3.zero(), turn: Quat =
 
 // `center` is the center of mass. `inertia` is the tensor about that point, in the assembly's axes,
 // so `inertia.apply(angular_velocity)` is the angular momentum.
-pub data Properties { volume: F64, mass: F64, center: Vec3, inertia: Mat3 }
+// `principal_moments` are the moments of inertia about the spin axes, with the smallest first.
+pub data Properties {
+  volume: F64,
+  mass: F64,
+  center: Vec3,
+  inertia: Mat3,
+  principal_moments: [F64; 3],
+  spin_axes: SpinAxes,
+  equivalent_box: EquivalentBox,
+}
+
+// The principal axes: the directions through the center about which the body spins without
+// wobbling. Each is a unit vector.
+//
+// - `determined` has all three, in the order of `principal_moments`. They make a right-handed
+//   frame.
+// - `only_one` means that two moments are equal, as a wheel's are. It has the axis of the other
+//   moment, and every direction at right angles to that is a spin axis too.
+// - `undetermined` means that all three are equal, as a cube's are, so any direction will do.
+pub type SpinAxes = determined([Vec3; 3]) | only_one(Vec3) | undetermined
+
+// A uniform box with the assembly's mass and center, this size and this turn has the same inertia.
+// Its sides are in the order of `principal_moments`, so x is the longest. Where the spin axes
+// aren't all determined, `turn` is one of the many that would do.
+pub data EquivalentBox { size: Vec3, turn: Quat }
+
+// This is loose enough to see the symmetry of a shape whose coordinates were once 32-bit floats.
+pub const default_symmetry_tolerance = 1e-6
 
 // Why an assembly was refused. A number is the position of the part at fault, starting from 0.
 pub type Problem = bad_size(Int) | bad_density(Int) | bad_placement(Int) | no_mass | out_of_range
@@ -43,7 +72,13 @@ pub Problem is Shown {
 }
 
 // Returns the mass properties of the parts, taken together as one rigid body.
-pub fn measure(parts: [Part]) -> Properties fails Problem {
+//
+// Two principal moments count as equal if the matching sides of the equivalent box differ by no
+// more than `symmetry_tolerance` times the longer one, or by no more than rounding could explain.
+pub fn measure(parts: [Part], symmetry_tolerance: F64 = default_symmetry_tolerance) -> Properties
+    fails Problem {
+  require 0.0 <= symmetry_tolerance < 1.0
+
   var pieces = List<Piece>()
   for index, part in parts { pieces.push(part.to_piece(index)) }
 
@@ -52,12 +87,45 @@ pub fn measure(parts: [Part]) -> Properties fails Problem {
   amounts = [whole.volume, whole.mass, spread, whole.mass * spread]
   if not (amounts.all(is_in_range) and whole.center.is_finite()) { fail :out_of_range }
 
+  found = principal.of(whole.covariance)
+
+  // Rounding can take the variance across a very thin body just below 0.
+  [long, middle, short] = arrays.map(found.variances, variance => max(variance, 0.0))
+  [x, y, z] = found.axes
+  turn = Quat.from_mat3(Mat3 { x, y, z }) else panic("the principal axes make a rotation")
+
   Properties {
     volume: whole.volume,
     mass: whole.mass,
     center: whole.center,
     inertia: moments.inertia(whole.mass, whole.covariance),
+    principal_moments: [
+      whole.mass * (middle + short),
+      whole.mass * (long + short),
+      whole.mass * (long + middle),
+    ],
+    spin_axes: spin_axes(found, symmetry_tolerance, moments.rounding * spread),
+    equivalent_box: EquivalentBox {
+      size: moments.box_size(Vec3 { x: long, y: middle, z: short }),
+      turn,
+    },
   }
+}
+
+// `noise` is how far rounding may have moved a variance.
+fn spin_axes(found: Principal, tolerance: F64, noise: F64) -> SpinAxes {
+  [long, middle, short] = found.variances
+  match (is_tie(long, middle, tolerance, noise), is_tie(middle, short, tolerance, noise)) {
+    (false, false) => :determined(found.axes)
+    (false, true) => :only_one(found.axes[0])
+    (true, false) => :only_one(found.axes[2])
+    (true, true) => :undetermined
+  }
+}
+
+// The tolerance is for the sides of a box, and a variance goes as the square of a side.
+fn is_tie(larger: F64, smaller: F64, tolerance: F64, noise: F64) -> Bool {
+  larger * (1.0 - tolerance) * (1.0 - tolerance) <= smaller + noise
 }
 
 fn Part.to_piece(self, index: Int) -> Piece fails Problem {

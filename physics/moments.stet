@@ -12,9 +12,16 @@ pub type Vec3 = vectors.Vec3<F64>
 pub type Mat3 = space.Mat3<F64>
 pub type Quat = space.Quat<F64>
 
+// A generous estimate of the rounding error in a total, as a fraction of the terms that went into
+// it.
+pub const rounding: F64 = 64.0 * F64.epsilon()
+
 pub data Moments { volume: F64, center: Vec3, covariance: Mat3 }
 
 pub fn of_box(size: Vec3) -> Moments { centered(size.x * size.y * size.z, size * size / 12.0) }
+
+// Returns the size of the box that has these variances along its sides.
+pub fn box_size(variances: Vec3) -> Vec3 { variances.map(F64.sqrt) * F64(12.0).sqrt() }
 
 pub fn of_cylinder(radius: F64, height: F64) -> Moments {
   across = radius * radius / 4.0

@@ -63,3 +63,14 @@ pub fn random_assembly(edit rng: Rng) -> List<Part> {
   for _ in 0..=rng.below(5) { parts.push(random_solid(edit rng)) }
   parts
 }
+
+// Returns the equivalent box as a part that could stand in for the whole assembly.
+pub fn stand_in(body: Properties) -> Part {
+  Vec3 { x, y, z } = body.equivalent_box.size
+  density = body.mass / (x * y * z)
+  Part { shape: :box(x, y, z), density, at: body.center, turn: body.equivalent_box.turn }
+}
+
+pub fn is_along(axis: Vec3, direction: Vec3) -> Bool {
+  is_close(axis.length(), 1.0) and axis.cross(direction).length() <= 1e-9 * direction.length()
+}
