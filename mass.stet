@@ -9,8 +9,8 @@
 pub module
 
 import arrays
-import ./physics/body { Piece }
-import ./physics/moments { Moments, diagonal_sum, is_in_range }
+import ./physics/body { Body, Piece }
+import ./physics/moments { Moments, diagonal_sum, is_in_range, outer_square }
 import ./physics/principal { Principal }
 
 pub type Vec3 = moments.Vec3
@@ -23,7 +23,16 @@ pub type Shape = box(F64, F64, F64) | cylinder(F64, F64) | sphere(F64)
 
 // The shape is rotated about its origin by `turn`, which is normalized first, and then its origin
 // is moved to `at`. Where parts overlap, each one counts in full.
-pub data Part { shape: Shape, density: F64, at: Vec3 = Vec3.zero(), turn: Quat = Quat.identity() }
+//
+// A cavity is subtracted. Its density is that of the material it's cut from, and it should lie
+// inside that material. Make a hole that crosses two materials from two cavities.
+pub data Part {
+  shape: Shape,
+  density: F64,
+  at: Vec3 = Vec3.zero(),
+  turn: Quat = Quat.identity(),
+  is_cavity: Bool = false,
+}
 
 // `center` is the center of mass. `inertia` is the tensor about that point, in the assembly's axes,
 // so `inertia.apply(angular_velocity)` is the angular momentum.
@@ -57,7 +66,14 @@ pub data EquivalentBox { size: Vec3, turn: Quat }
 pub const default_symmetry_tolerance = 1e-6
 
 // Why an assembly was refused. A number is the position of the part at fault, starting from 0.
-pub type Problem = bad_size(Int) | bad_density(Int) | bad_placement(Int) | no_mass | out_of_range
+pub type Problem =
+  | bad_size(Int)
+  | bad_density(Int)
+  | bad_placement(Int)
+  | massless_cavity(Int)
+  | no_mass
+  | cavity_outside_material
+  | out_of_range
 
 pub Problem is Shown {
   fn text(self) -> Text {
@@ -65,7 +81,9 @@ pub Problem is Shown {
       :bad_size(index) => "part {index} needs sizes that are finite and more than 0"
       :bad_density(index) => "part {index} needs a density that's finite and not negative"
       :bad_placement(index) => "part {index} needs a finite position, and a turn that's a rotation"
-      :no_mass => "the assembly has no mass"
+      :massless_cavity(index) => "cavity {index} needs the density of the material it's cut from"
+      :no_mass => "the assembly has no mass, or its cavities take all of it"
+      :cavity_outside_material => "a cavity takes away material that isn't there"
       :out_of_range => "the assembly is too large or too small for 64-bit floats"
     }
   }
@@ -83,28 +101,49 @@ pub fn measure(parts: [Part], symmetry_tolerance: F64 = default_symmetry_toleran
   for index, part in parts { pieces.push(part.to_piece(index)) }
 
   whole = body.combine(pieces) else fail :no_mass
-  spread = diagonal_sum(whole.covariance)
-  amounts = [whole.volume, whole.mass, spread, whole.mass * spread]
-  if not (amounts.all(is_in_range) and whole.center.is_finite()) { fail :out_of_range }
+  if not (is_in_range(whole.variance_noise) and whole.center.is_finite()) { fail :out_of_range }
 
   found = principal.of(whole.covariance)
+  if not could_be_real(whole, found) { fail :cavity_outside_material }
 
-  // Rounding can take the variance across a very thin body just below 0.
+  spread = diagonal_sum(whole.covariance)
+  if not [whole.volume, whole.mass, whole.mass * spread].all(is_in_range) { fail :out_of_range }
+
+  describe(whole, found, symmetry_tolerance)
+}
+
+// Real matter fills some volume, and is spread out with no negative variance in any direction.
+fn could_be_real(whole: Body, found: Principal) -> Bool {
+  [long, _, short] = found.variances
+  whole.volume > whole.volume_noise
+    and long > whole.variance_noise
+    and short >= -whole.variance_noise
+}
+
+fn describe(whole: Body, found: Principal, symmetry_tolerance: F64) -> Properties {
+  // A variance across a very thin body can be below 0 by less than the noise. It counts as 0, in
+  // the tensor too, so that no moment of inertia is ever negative.
   [long, middle, short] = arrays.map(found.variances, variance => max(variance, 0.0))
   [x, y, z] = found.axes
+  covariance = if found.variances[2] < 0.0 {
+    outer_square(x) * long + outer_square(y) * middle
+  } else {
+    whole.covariance
+  }
+
   turn = Quat.from_mat3(Mat3 { x, y, z }) else panic("the principal axes make a rotation")
 
   Properties {
     volume: whole.volume,
     mass: whole.mass,
     center: whole.center,
-    inertia: moments.inertia(whole.mass, whole.covariance),
+    inertia: moments.inertia(whole.mass, covariance),
     principal_moments: [
       whole.mass * (middle + short),
       whole.mass * (long + short),
       whole.mass * (long + middle),
     ],
-    spin_axes: spin_axes(found, symmetry_tolerance, moments.rounding * spread),
+    spin_axes: spin_axes(found, symmetry_tolerance, whole.variance_noise),
     equivalent_box: EquivalentBox {
       size: moments.box_size(Vec3 { x: long, y: middle, z: short }),
       turn,
@@ -131,13 +170,17 @@ fn is_tie(larger: F64, smaller: F64, tolerance: F64, noise: F64) -> Bool {
 fn Part.to_piece(self, index: Int) -> Piece fails Problem {
   shape = @shape.moments() else fail :bad_size(index)
   if not (@density == 0.0 or is_positive(@density)) { fail :bad_density(index) }
+
+  // Whoever writes this means "empty", and would otherwise get a body with no hole in it.
+  if @is_cavity and @density == 0.0 { fail :massless_cavity(index) }
+
   turn = @turn.normalize() else fail :bad_placement(index)
   if not @at.is_finite() { fail :bad_placement(index) }
 
   has_usable_mass = @density == 0.0 or is_in_range(@density * shape.volume)
   if not (is_in_range(shape.volume) and has_usable_mass) { fail :out_of_range }
 
-  Piece { shape: shape.turned(turn), at: @at, density: @density }
+  Piece { shape: shape.turned(turn), at: @at, density: @density, is_cavity: @is_cavity }
 }
 
 // Returns none if a size isn't a positive number.
