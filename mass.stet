@@ -1,4 +1,5 @@
-// Computes the volume, center of mass, inertia and spin axes of an assembly of solids.
+// Computes the volume, center of mass, inertia and spin axes of an assembly of solids and
+// closed meshes.
 //
 //     head = mass.Part { shape: :box(0.12, 0.04, 0.04), density: 7850.0, at: vec3(0.0, 0.0, 0.17) }
 //     handle = mass.Part { shape: :cylinder(0.015, 0.3), density: 700.0 }
@@ -9,6 +10,8 @@
 pub module
 
 import arrays
+import ./mesh/edges
+import ./mesh/mesh
 import ./physics/body { Body, Piece }
 import ./physics/moments { Moments, diagonal_sum, is_in_range, outer_square }
 import ./physics/principal { Principal }
@@ -17,9 +20,16 @@ pub type Vec3 = moments.Vec3
 pub type Mat3 = moments.Mat3
 pub type Quat = moments.Quat
 
+// Make a Mesh with `Mesh.new(vertices, triangles)`, which may fail with a MeshProblem.
+pub type Mesh = mesh.Mesh
+pub type MeshProblem = mesh.Problem
+pub type Triangle = edges.Triangle
+pub type Edge = edges.Edge
+
 // A box has its full sizes along x, y and z. A cylinder has a radius, and then a full height along
-// z. A sphere has a radius. Each is centered on its own origin.
-pub type Shape = box(F64, F64, F64) | cylinder(F64, F64) | sphere(F64)
+// z. A sphere has a radius. Those three are centered on their own origin, and a mesh is wherever
+// its vertices put it.
+pub type Shape = box(F64, F64, F64) | cylinder(F64, F64) | sphere(F64) | mesh(Mesh)
 
 // The shape is rotated about its origin by `turn`, which is normalized first, and then its origin
 // is moved to `at`. Where parts overlap, each one counts in full.
@@ -190,6 +200,7 @@ fn Shape.moments(self) -> Moments? {
     :cylinder(radius, height) if [radius, height].all(is_positive) =>
       moments.of_cylinder(radius, height)
     :sphere(radius) if is_positive(radius) => moments.of_sphere(radius)
+    :mesh(closed) => mesh.moments_of(closed)
     :box(_, _, _) | :cylinder(_, _) | :sphere(_) => none
   }
 }

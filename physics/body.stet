@@ -1,7 +1,7 @@
 // Adds up the pieces of an assembly.
 
 import math { ExactSum }
-import ./moments { Mat3, Moments, Vec3, diagonal_sum, outer_square, rounding }
+import ./moments { Mat3, Moments, Vec3, outer_square, rounding }
 import ./sums { SymmetricSum, VectorSum }
 
 // A shape that has been turned into the assembly's axes, and has its own origin at `at`.
@@ -24,9 +24,11 @@ fn Piece.volume(self) -> F64 {
 
 fn Piece.mass(self) -> F64 { @density * @volume() }
 
-// Subtracting the origins first keeps all the digits of an assembly that sits far away.
+fn Piece.mass_noise(self) -> F64 { rounding * @shape.gross_volume * @density }
+
+// Subtracting the large terms first keeps all the digits of an assembly that sits far away.
 fn Piece.offset_from(self, other: Piece) -> Vec3 {
-  (@at - other.at) + (@shape.center - other.shape.center)
+  (@at - other.at) + (@shape.anchor - other.shape.anchor) + (@shape.offset - other.shape.offset)
 }
 
 // Returns none if the pieces leave no more mass than rounding could explain, and so have no center.
@@ -35,8 +37,8 @@ pub fn combine(pieces: [Piece]) -> Body? {
   for piece in pieces {
     volume.add(piece.volume())
     total_mass.add(piece.mass())
-    volume_noise += rounding * piece.shape.volume
-    mass_noise += rounding * piece.shape.volume * piece.density
+    volume_noise += rounding * piece.shape.gross_volume
+    mass_noise += piece.mass_noise()
   }
 
   mass = total_mass.value()
@@ -51,21 +53,20 @@ pub fn combine(pieces: [Piece]) -> Body? {
   center_offset = mean_offset.value()
 
   // This is the parallel axis theorem, which shifts each piece's spread to the common center.
-  var covariance = SymmetricSum.new(), gross_spread = 0.0
+  var covariance = SymmetricSum.new(), variance_noise = 0.0
   for piece in pieces {
     arm = piece.offset_from(heaviest) - center_offset
-    shifted = piece.shape.covariance + outer_square(arm)
-    share = piece.mass() / mass
-    covariance.add(shifted * share)
-    gross_spread += diagonal_sum(shifted) * share.abs()
+    covariance.add((piece.shape.covariance + outer_square(arm)) * (piece.mass() / mass))
+    variance_noise += (piece.shape.gross_spread + arm.length_squared())
+      * (piece.mass_noise() / mass)
   }
 
   Body {
     volume: volume.value(),
     mass,
-    center: heaviest.at + (heaviest.shape.center + center_offset),
+    center: (heaviest.at + heaviest.shape.anchor) + (heaviest.shape.offset + center_offset),
     covariance: covariance.value(),
     volume_noise,
-    variance_noise: rounding * gross_spread,
+    variance_noise,
   }
 }

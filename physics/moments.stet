@@ -16,7 +16,22 @@ pub type Quat = space.Quat<F64>
 // it.
 pub const rounding: F64 = 64.0 * F64.epsilon()
 
-pub data Moments { volume: F64, center: Vec3, covariance: Mat3 }
+// The center is at anchor + offset. Keeping those apart saves the digits of a mesh whose vertices
+// are far from its origin.
+//
+// `gross_volume` and `gross_spread` are what the volume and the covariance's trace would have been
+// if none of their terms had cancelled. Their rounding errors are in proportion to these.
+pub data Moments {
+  volume: F64,
+  anchor: Vec3,
+  offset: Vec3,
+  covariance: Mat3,
+  gross_volume: F64,
+  gross_spread: F64,
+}
+
+// Whether a total stands well clear of the rounding in the terms that went into it.
+pub fn is_significant(total: F64, gross: F64) -> Bool { total.abs() > 16.0 * rounding * gross }
 
 pub fn of_box(size: Vec3) -> Moments { centered(size.x * size.y * size.z, size * size / 12.0) }
 
@@ -34,7 +49,15 @@ pub fn of_sphere(radius: F64) -> Moments {
 }
 
 fn centered(volume: F64, variances: Vec3) -> Moments {
-  Moments { volume, center: Vec3.zero(), covariance: Mat3.from_scale(variances) }
+  covariance = Mat3.from_scale(variances)
+  Moments {
+    volume,
+    anchor: Vec3.zero(),
+    offset: Vec3.zero(),
+    covariance,
+    gross_volume: volume,
+    gross_spread: diagonal_sum(covariance),
+  }
 }
 
 // Rotates the shape about the origin. The quaternion has to have a length of 1.
@@ -44,7 +67,12 @@ pub fn Moments.turned(self, turn: Quat) -> Moments {
 
   // Rounding leaves the product slightly asymmetric.
   symmetric = (covariance + covariance.transpose()) / 2.0
-  Moments { ..self, center: rotation.apply(@center), covariance: symmetric }
+  Moments {
+    ..self,
+    anchor: rotation.apply(@anchor),
+    offset: rotation.apply(@offset),
+    covariance: symmetric,
+  }
 }
 
 // Returns the inertia tensor, about its center, of a body with this mass and covariance.

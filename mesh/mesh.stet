@@ -1,0 +1,77 @@
+// Checks a triangle mesh, and reduces it to its moments.
+
+import ./edges { Edge, Triangle }
+import ./tetrahedra
+import ../physics/moments { Moments, Vec3, diagonal_sum, is_in_range, is_significant, rounding }
+import ../physics/principal
+
+// A closed mesh that has been checked and summed. It keeps no vertices, so it's cheap to copy and
+// to use in many parts.
+pub type Mesh { moments: Moments }
+
+// Why a mesh was refused. A number is the position of the vertex or triangle at fault.
+pub type Problem =
+  | bad_vertex(Int)
+  | bad_triangle(Int)
+  | unmatched_edges(List<Edge>)
+  | too_thin
+  | inside_out
+  | out_of_range
+
+pub Problem is Shown {
+  fn text(self) -> Text {
+    match self {
+      :bad_vertex(index) => "vertex {index} isn't finite"
+      :bad_triangle(index) => "triangle {index} names a vertex that doesn't exist"
+      :unmatched_edges(found) => {
+        listed = found.map(edge => "{edge.from} to {edge.to}").join(", ")
+        "the mesh has unmatched edges: {listed}"
+      }
+      :too_thin => "the mesh is empty, flat or too thin for 64-bit floats"
+      :inside_out => "the mesh, or a piece of it, is inside out"
+      :out_of_range => "the mesh is too large or too small for 64-bit floats"
+    }
+  }
+}
+
+// Triangles go counterclockwise as seen from outside. The mesh may have several shells, and one
+// that faces inward is a hollow. Edges are matched by the positions of their vertices in the list.
+pub fn Mesh.new(vertices: [Vec3], triangles: [Triangle]) -> Mesh fails Problem {
+  if vertices.find_where(vertex => not vertex.is_finite()) is some(index) {
+    fail :bad_vertex(index)
+  }
+
+  check_closed(triangles, vertices.size)
+  if triangles.is_empty() { fail :too_thin }
+
+  found = tetrahedra.moments_of(vertices, triangles)
+  check_solid(found)
+  Mesh { moments: found }
+}
+
+pub fn moments_of(mesh: Mesh) -> Moments { mesh.moments }
+
+fn check_closed(triangles: [Triangle], vertex_count: Size) fails Problem {
+  stray = triangles.find_where(triangle => triangle.any(vertex => vertex >= vertex_count))
+  if stray is some(index) { fail :bad_triangle(index) }
+
+  found = edges.unmatched(triangles, vertex_count)
+  if not found.is_empty() { fail :unmatched_edges(found) }
+}
+
+// An inside-out mesh is refused, since it could mean either a solid or a cavity.
+fn check_solid(found: Moments) fails Problem {
+  if not found.gross_volume.is_finite() { fail :out_of_range }
+  if not is_significant(found.volume, found.gross_volume) { fail :too_thin }
+  if found.volume < 0.0 { fail :inside_out }
+
+  gross_second = found.gross_volume * found.gross_spread
+  if not is_in_range(rounding * gross_second) { fail :out_of_range }
+  if not is_significant(found.volume * diagonal_sum(found.covariance), gross_second) {
+    fail :too_thin
+  }
+
+  // This catches a stray shell that faces inward, if it's far enough from the rest.
+  [_, _, least] = principal.of(found.covariance).variances
+  if found.volume * least < -rounding * gross_second { fail :inside_out }
+}

@@ -1,0 +1,110 @@
+// Finds a closed mesh's moments in floats. Each triangle makes a tetrahedron with one shared apex,
+// whose volume counts as negative if the triangle faces the apex. What's outside the mesh cancels.
+
+import math { ExactSum }
+import vectors { vec3 }
+import ./edges { Triangle }
+import ../physics/moments { Mat3, Moments, Vec3, diagonal_sum, is_significant, outer_square }
+import ../physics/sums { SymmetricSum, VectorSum }
+
+// Integrals about the apex: 6 times that of 1, 24 times that of r, and 120 times that of r times r
+// transposed. The gross ones are the first and the trace of the last, as if nothing had cancelled.
+data Integrals { volume: F64, first: Vec3, second: Mat3, gross_volume: F64, gross_second: F64 }
+
+Integrals is vector
+
+// This many triangles are added plainly, which is fast, and then their subtotal is added exactly.
+const batch_size = 64
+
+// If the volume is 0 or less, the other moments mean nothing.
+pub fn moments_of(vertices: [Vec3], triangles: [Triangle]) -> Moments {
+  require not triangles.is_empty()
+
+  // An apex on the mesh keeps the terms small, wherever the mesh sits.
+  found = moments_about(vertices[triangles[0][0]], vertices, triangles)
+
+  // If that was far from the bulk, as the tip of a spike is, shifting to the center has lost
+  // digits.
+  is_far = found.offset.length_squared() > 16.0 * diagonal_sum(found.covariance)
+  if is_far and is_significant(found.volume, found.gross_volume) {
+    moments_about(found.anchor + found.offset, vertices, triangles)
+  } else {
+    found
+  }
+}
+
+fn moments_about(apex: Vec3, vertices: [Vec3], triangles: [Triangle]) -> Moments {
+  total = integrate(apex, vertices, triangles)
+  offset = total.first / total.volume / 4.0
+  Moments {
+    volume: total.volume / 6.0,
+    anchor: apex,
+    offset,
+    covariance: total.second / total.volume / 20.0 - outer_square(offset),
+    gross_volume: total.gross_volume / 6.0,
+    gross_spread: total.gross_second / total.gross_volume / 20.0,
+  }
+}
+
+fn integrate(apex: Vec3, vertices: [Vec3], triangles: [Triangle]) -> Integrals {
+  var volume = ExactSum.new(), first = VectorSum.new(), second = SymmetricSum.new()
+  var gross_volume = 0.0, gross_second = 0.0
+  for batch in triangles.chunks(batch_size) {
+    var subtotal = Integrals {
+      volume: 0.0,
+      first: Vec3.zero(),
+      second: outer_square(Vec3.zero()),
+      gross_volume: 0.0,
+      gross_second: 0.0,
+    }
+
+    for [a, b, c] in batch {
+      subtotal += tetrahedron(apex, vertices[a], vertices[b], vertices[c])
+    }
+
+    volume.add(subtotal.volume)
+    first.add(subtotal.first)
+    second.add(subtotal.second)
+    gross_volume += subtotal.gross_volume
+    gross_second += subtotal.gross_second
+  }
+
+  Integrals {
+    volume: volume.value(),
+    first: first.value(),
+    second: second.value(),
+    gross_volume,
+    gross_second,
+  }
+}
+
+inline fn tetrahedron(apex: Vec3, p: Vec3, q: Vec3, r: Vec3) -> Integrals {
+  (a, b, c) = widest_first(p, q, r)
+  (side, other_side) = (b - a, c - a)
+  (arm_a, arm_b, arm_c) = (a - apex, b - apex, c - apex)
+  volume = arm_a.dot(side.cross(other_side))
+  gross_volume = arm_a.abs().dot(gross_cross(side.abs(), other_side.abs()))
+
+  arms = arm_a + arm_b + arm_c
+  squares = outer_square(arm_a) + outer_square(arm_b) + outer_square(arm_c) + outer_square(arms)
+  Integrals {
+    volume,
+    first: arms * volume,
+    second: squares * volume,
+    gross_volume,
+    gross_second: diagonal_sum(squares) * gross_volume,
+  }
+}
+
+// Rotates a triangle to start at its widest corner. The two sides that meet there are the shortest,
+// so their cross product cancels least. At the tip of a long sliver, it would lose most of its
+// digits.
+inline fn widest_first(a: Vec3, b: Vec3, c: Vec3) -> (Vec3, Vec3, Vec3) {
+  (ab, bc, ca) = ((b - a).length_squared(), (c - b).length_squared(), (a - c).length_squared())
+  if bc >= max(ab, ca) { (a, b, c) } else if ca >= ab { (b, c, a) } else { (c, a, b) }
+}
+
+// The cross product, with its terms added and not subtracted.
+inline fn gross_cross(u: Vec3, v: Vec3) -> Vec3 {
+  vec3(u.y * v.z + u.z * v.y, u.z * v.x + u.x * v.z, u.x * v.y + u.y * v.x)
+}
