@@ -10,6 +10,8 @@
 pub module
 
 import arrays
+import big
+import ./mesh/exact
 import ./mesh/edges
 import ./mesh/mesh
 import ./physics/body { Body, Piece }
@@ -20,10 +22,12 @@ pub type Vec3 = moments.Vec3
 pub type Mat3 = moments.Mat3
 pub type Quat = moments.Quat
 
-// Make a Mesh with `Mesh.new(vertices, triangles)`, which may fail with a MeshProblem.
+// Make a Mesh with `Mesh.new(vertices, triangles)` or `Mesh.from_integers(vertices, triangles)`.
+// Both may fail with a MeshProblem.
 pub type Mesh = mesh.Mesh
 pub type MeshProblem = mesh.Problem
 pub type Triangle = edges.Triangle
+pub type IntegerVertex = exact.IntegerVertex
 pub type Edge = edges.Edge
 
 // A box has its full sizes along x, y and z. A cylinder has a radius, and then a full height along
@@ -120,6 +124,14 @@ pub fn measure(parts: [Part], symmetry_tolerance: F64 = default_symmetry_toleran
   if not [whole.volume, whole.mass, whole.mass * spread].all(is_in_range) { fail :out_of_range }
 
   describe(whole, found, symmetry_tolerance)
+}
+
+// Returns exactly six times the volume of a closed mesh, which is a whole number if the vertices
+// are. It's negative if the mesh is inside out, and 0 if it's flat or empty. It fails only with
+// `bad_triangle` or `unmatched_edges`.
+pub fn six_times_volume(vertices: [IntegerVertex], triangles: [Triangle]) -> big.Integer
+    fails MeshProblem {
+  mesh.six_times_volume(vertices, triangles)
 }
 
 // Real matter fills some volume, and is spread out with no negative variance in any direction.

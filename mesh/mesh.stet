@@ -1,5 +1,8 @@
 // Checks a triangle mesh, and reduces it to its moments.
 
+import big { Integer }
+import vectors { vec3 }
+import ./exact { IntegerVertex }
 import ./edges { Edge, Triangle }
 import ./tetrahedra
 import ../physics/moments { Moments, Vec3, diagonal_sum, is_in_range, is_significant, rounding }
@@ -47,6 +50,40 @@ pub fn Mesh.new(vertices: [Vec3], triangles: [Triangle]) -> Mesh fails Problem {
   found = tetrahedra.moments_of(vertices, triangles)
   check_solid(found)
   Mesh { moments: found }
+}
+
+// Like `new`, for integer vertices. The volume is the exact one, rounded once. Neither it nor the
+// inertia changes by a bit if all the vertices are shifted together.
+pub fn Mesh.from_integers(vertices: [IntegerVertex], triangles: [Triangle]) -> Mesh fails Problem {
+  exact_volume = six_times_volume(vertices, triangles)
+  if exact_volume.is_zero() { fail :too_thin }
+  if exact_volume.negative { fail :inside_out }
+
+  // Subtract before converting, since a float can't tell neighboring integers apart beyond 2^53.
+  [x, y, z] = vertices[triangles[0][0]]
+  arms = vertices.map(
+    vertex => vec3(F64(i128(vertex[0]) - x), F64(i128(vertex[1]) - y), F64(i128(vertex[2]) - z))
+  )
+  found = tetrahedra.moments_of(arms, triangles)
+  check_solid(found)
+
+  volume =
+    exact_volume.divide_to_float(Integer.from_int(6)) else panic("a volume is far below 2^1024")
+  Mesh {
+    moments: Moments {
+      ..found,
+      volume,
+      anchor: vec3(F64(x), F64(y), F64(z)),
+      offset: found.anchor + found.offset,
+    },
+  }
+}
+
+pub fn six_times_volume(vertices: [IntegerVertex], triangles: [Triangle]) -> Integer fails Problem {
+  check_closed(triangles, vertices.size)
+  if triangles.is_empty() { return Integer.from_int(0) }
+
+  exact.six_times_volume(vertices, triangles, vertices[triangles[0][0]])
 }
 
 pub fn moments_of(mesh: Mesh) -> Moments { mesh.moments }
