@@ -9,6 +9,25 @@ pub type Triangle = [u32; 3]
 
 pub data Edge { from: u32, to: u32 }
 
+// The sides of all the triangles, each in the direction that its triangle runs along it.
+pub spec fn sides(triangles: [Triangle]) -> [Edge] {
+  triangles.flat_map(([a, b, c]) => [
+    Edge { from: a, to: b },
+    Edge { from: b, to: c },
+    Edge { from: c, to: a },
+  ])
+}
+
+pub spec fn opposite(edge: Edge) -> Edge { Edge { from: edge.to, to: edge.from } }
+
+pub spec fn is_unmatched(triangles: [Triangle], edge: Edge) -> Bool {
+  sides(triangles).count_of(edge) > sides(triangles).count_of(opposite(edge))
+}
+
+pub spec fn is_closed(triangles: [Triangle]) -> Bool {
+  every edge: Edge { not is_unmatched(triangles, edge) }
+}
+
 // One corner of a triangle, as the vertices that come before and after it.
 data Corner { previous: u32, next: u32 }
 
