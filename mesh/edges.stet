@@ -4,6 +4,8 @@
 // triangles run along that edge the other way. Usually there's one of each, but there are more
 // where two solids touch along an edge, and that does no harm to their volume.
 
+part proofs/fans
+
 // The positions of three vertices in a list. They go counterclockwise, as seen from outside.
 pub type Triangle = [u32; 3]
 
@@ -28,6 +30,17 @@ pub spec fn is_closed(triangles: [Triangle]) -> Bool {
   every edge: Edge { not is_unmatched(triangles, edge) }
 }
 
+// The list has every unmatched edge once, and nothing else.
+pub spec fn lists_unmatched(listed: [Edge], triangles: [Triangle]) -> Bool {
+  every edge: Edge { listed.count_of(edge) == Int(is_unmatched(triangles, edge)) }
+}
+
+pub spec fn are_within(triangles: [Triangle], vertex_count: Int) -> Bool {
+  every triangle in triangles {
+    triangle[0] < vertex_count and triangle[1] < vertex_count and triangle[2] < vertex_count
+  }
+}
+
 // One corner of a triangle, as the vertices that come before and after it.
 data Corner { previous: u32, next: u32 }
 
@@ -36,47 +49,113 @@ data Fans { starts: List<Int>, corners: List<Corner> }
 
 // Returns each edge that more triangles run along forward than backward, ordered by its vertices.
 pub fn unmatched(triangles: [Triangle], vertex_count: Size) -> List<Edge> {
-  require are_within(triangles, vertex_count)
+  proved require are_within(triangles, vertex_count)
+
+  claim lists_unmatched(result, triangles)
 
   fans = group_corners(triangles, vertex_count)
   var found = List<Edge>(), surplus = List.filled(vertex_count, 0)
   for vertex in 0..vertex_count {
+    invariant surplus.size == vertex_count and every count in surplus { count == 0 }
+    invariant every edge: Edge {
+      found.count_of(edge) == Int(edge.from < vertex and is_unmatched(triangles, edge))
+    }
+
     fan = fans.corners[fans.starts[vertex]..fans.starts[vertex + 1]]
+    prove fan == fan_at(triangles, vertex)
+    proof fan_is_within(triangles, vertex_count, vertex)
+    proof fan_has_the_sides(triangles, vertex)
     if not fan.is_empty() { add_unmatched(edit found, u32(vertex), fan, edit surplus) }
   }
 
+  proof no_side_starts_outside(triangles, vertex_count)
+  spec unsorted = found
   found.sort_by(edge => (edge.from, edge.to))
-  found
-}
+  prove every edge: Edge { found.count_of(edge) == unsorted.count_of(edge) } by {
+    permutation_count_of(found, unsorted, edge)
+  }
 
-pub fn are_within(triangles: [Triangle], vertex_count: Size) -> Bool {
-  triangles.all(triangle => triangle.all(vertex => vertex < vertex_count))
+  found
 }
 
 // This is a counting sort. On a mesh whose triangles are in a natural order, it makes the whole
 // check three times as fast as sorting the edges, and seven times as fast as counting them in a
 // Map.
 fn group_corners(triangles: [Triangle], vertex_count: Size) -> Fans {
-  var starts = List.filled(vertex_count + 1, 0)
-  for triangle in triangles {
-    for vertex in triangle { starts[vertex] += 1 }
+  proved require are_within(triangles, vertex_count)
+
+  claim result.starts.size == vertex_count + 1
+  claim every v in 0..vertex_count {
+    0 <= result.starts[v] <= result.starts[v + 1] <= result.corners.size
+      and result.corners[result.starts[v]..result.starts[v + 1]] == fan_at(triangles, v)
   }
 
   // Each start is at the end of its fan for now, and moves down as the fan is filled.
-  for vertex in 0..vertex_count { starts[vertex + 1] += starts[vertex] }
-
   var fans = Fans {
-    starts,
+    starts: fan_ends(triangles, vertex_count),
     corners: List.filled(3 * triangles.size, Corner { previous: 0, next: 0 }),
   }
 
-  for [a, b, c] in triangles {
+  spec ends = fans.starts
+  spec var filled = range_list(0, vertex_count + 1).map(v => fan_at(triangles[..0], v))
+  proof ends_rise(triangles, vertex_count, ends)
+  for index, [a, b, c] in triangles {
+    invariant holds(fans, ends, filled)
+    invariant every v in 0..=vertex_count { filled[v] == fan_at(triangles[..index], v) }
+
+    proof has_room(triangles, index)
+    spec with_a = pushed(filled, a, Corner { previous: c, next: b })
+    spec with_b = pushed(with_a, b, Corner { previous: a, next: c })
+    spec with_c = pushed(with_b, c, Corner { previous: b, next: a })
+    prove every v in 0..=vertex_count { with_c[v] == fan_at(triangles[..index + 1], v) }
+    prove every v in 0..=vertex_count {
+      with_a[v].size <= with_b[v].size <= with_c[v].size <= ends[v] - start_of(ends, v)
+    }
+
+    spec first = fans
     fans.add(a, Corner { previous: c, next: b })
+    proof add_holds(first, fans, ends, filled, a, Corner { previous: c, next: b })
+    spec second = fans
     fans.add(b, Corner { previous: a, next: c })
+    proof add_holds(second, fans, ends, with_a, b, Corner { previous: a, next: c })
+    spec third = fans
     fans.add(c, Corner { previous: b, next: a })
+    proof add_holds(third, fans, ends, with_b, c, Corner { previous: b, next: a })
+    spec filled = with_c
   }
 
+  prove every v in 0..=vertex_count { fans.starts[v] == start_of(ends, v) }
   fans
+}
+
+// Returns, for each vertex, how many corners are at it or at an earlier one. There's one extra
+// item.
+fn fan_ends(triangles: [Triangle], vertex_count: Size) -> List<Int> {
+  claim result.size == vertex_count + 1
+  claim every v in 0..=vertex_count { result[v] == corners_up_to(triangles, v) }
+
+  var ends = List.filled(vertex_count + 1, 0)
+  for index, [a, b, c] in triangles {
+    invariant ends.size == vertex_count + 1
+    invariant every v in 0..=vertex_count { ends[v] == corner_count(triangles[..index], v) }
+
+    ends[a] += 1
+    ends[b] += 1
+    ends[c] += 1
+  }
+
+  proof counts_add_up(triangles, 0)
+  for vertex in 0..vertex_count {
+    invariant ends.size == vertex_count + 1
+    invariant every v in 0..=vertex_count {
+      ends[v] == if v <= vertex { corners_up_to(triangles, v) } else { corner_count(triangles, v) }
+    }
+
+    proof counts_add_up(triangles, vertex + 1)
+    ends[vertex + 1] += ends[vertex]
+  }
+
+  ends
 }
 
 fn Fans.add(edit self, vertex: u32, corner: Corner) {
@@ -87,15 +166,45 @@ fn Fans.add(edit self, vertex: u32, corner: Corner) {
 // Adds the unmatched edges that leave one vertex. `surplus` is scratch space with a count for each
 // vertex, and is all 0 before and after.
 fn add_unmatched(edit found: List<Edge>, from: u32, fan: [Corner], edit surplus: [Int]) {
-  for corner in fan {
+  proved require every count in surplus { count == 0 }
+  proved require every corner in fan {
+    corner.next < surplus.size and corner.previous < surplus.size
+  }
+
+  claim every count in surplus { count == 0 }
+  claim every edge: Edge {
+    found.count_of(edge)
+      == (old found).count_of(edge) + Int(edge.from == from and surplus_to(fan, edge.to) > 0)
+  }
+
+  for index, corner in fan {
+    invariant every v in 0..surplus.size { surplus[v] == surplus_to(fan[..index], v) }
+
     surplus[corner.next] += 1
     surplus[corner.previous] -= 1
   }
 
-  for corner in fan {
+  for index, corner in fan {
+    invariant every v in 0..surplus.size {
+      surplus[v] == if leads_to(fan[..index], v) { 0 } else { surplus_to(fan, v) }
+    }
+
+    invariant every edge: Edge {
+      found.count_of(edge)
+        == (old found).count_of(edge) + Int(
+          edge.from == from and leads_to(fan[..index], edge.to) and surplus_to(fan, edge.to) > 0
+        )
+    }
+
     if surplus[corner.next] > 0 { found.push(Edge { from, to: corner.next }) }
     surplus[corner.next] = 0
   }
 
-  for corner in fan { surplus[corner.previous] = 0 }
+  for index, corner in fan {
+    invariant every v in 0..surplus.size {
+      surplus[v] == 0 or fan[index..].count(later => later.previous == v) > 0
+    }
+
+    surplus[corner.previous] = 0
+  }
 }
