@@ -9,10 +9,12 @@
 
 pub module
 
+must only panic explicitly
+
 import arrays
 import big
-import ./mesh/exact
-import ./mesh/edges
+import ./mesh/exact { determinant_sum }
+import ./mesh/edges { are_within, is_closed, lists_unmatched }
 import ./mesh/mesh
 import ./physics/body { Body, Piece }
 import ./physics/moments { Moments, diagonal_sum, is_in_range, outer_square }
@@ -131,6 +133,12 @@ pub fn measure(parts: [Part], symmetry_tolerance: F64 = default_symmetry_toleran
 // `bad_triangle` or `unmatched_edges`.
 pub fn six_times_volume(vertices: [IntegerVertex], triangles: [Triangle]) -> big.Integer
     fails MeshProblem {
+  claim succeeds == (are_within(triangles, vertices.size) and is_closed(triangles))
+  claim if succeeds { result.value() == determinant_sum(vertices, triangles) }
+  claim if are_within(triangles, vertices.size) and not is_closed(triangles) {
+    fails :unmatched_edges(listed) and lists_unmatched(listed, triangles)
+  }
+
   mesh.six_times_volume(vertices, triangles)
 }
 

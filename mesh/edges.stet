@@ -131,6 +131,8 @@ fn group_corners(triangles: [Triangle], vertex_count: Size) -> Fans {
 // Returns, for each vertex, how many corners are at it or at an earlier one. There's one extra
 // item.
 fn fan_ends(triangles: [Triangle], vertex_count: Size) -> List<Int> {
+  proved require are_within(triangles, vertex_count)
+
   claim result.size == vertex_count + 1
   claim every v in 0..=vertex_count { result[v] == corners_up_to(triangles, v) }
 
@@ -159,6 +161,8 @@ fn fan_ends(triangles: [Triangle], vertex_count: Size) -> List<Int> {
 }
 
 fn Fans.add(edit self, vertex: u32, corner: Corner) {
+  proved require vertex < @starts.size and 0 < @starts[vertex] <= @corners.size
+
   @starts[vertex] -= 1
   @corners[@starts[vertex]] = corner
 }

@@ -4,7 +4,7 @@
 part proofs/apex
 
 import big { Integer }
-import ./edges { Edge, Triangle, is_closed, opposite, sides }
+import ./edges { Edge, Triangle, are_within, is_closed, opposite, sides }
 
 pub type IntegerVertex = [Int; 3]
 
@@ -23,6 +23,15 @@ pub spec fn determinant_sum(vertices: [IntegerVertex], triangles: [Triangle]) ->
   triangles.sum(
     t => determinant(corner(vertices, t[0]), corner(vertices, t[1]), corner(vertices, t[2]))
   )
+}
+
+// Whether one shift, of any length, takes each vertex to its place in `moved`.
+pub spec fn is_shifted(moved: [IntegerVertex], vertices: [IntegerVertex]) -> Bool {
+  moved.size == vertices.size and every i in 0..vertices.size {
+    every axis in 0..3 {
+      moved[i][axis] - vertices[i][axis] == moved[0][axis] - vertices[0][axis]
+    }
+  }
 }
 
 // A spec function needs a value for every input. The claims only use indexes that are in range.
@@ -46,6 +55,8 @@ pub fn six_times_volume(
   triangles: [Triangle],
   apex: IntegerVertex,
 ) -> Integer {
+  proved require are_within(triangles, vertices.size)
+
   claim if is_closed(triangles) { result.value() == determinant_sum(vertices, triangles) } by {
     apex_is_irrelevant(vertices, triangles, apex)
   }

@@ -2,8 +2,8 @@
 
 import big { Integer }
 import vectors { vec3 }
-import ./exact { IntegerVertex }
-import ./edges { Edge, Triangle }
+import ./exact { IntegerVertex, determinant_sum }
+import ./edges { Edge, Triangle, are_within, is_closed, lists_unmatched }
 import ./tetrahedra
 import ../physics/moments { Moments, Vec3, diagonal_sum, is_in_range, is_significant, rounding }
 import ../physics/principal
@@ -40,6 +40,18 @@ pub Problem is Shown {
 // Triangles go counterclockwise as seen from outside. The mesh may have several shells, and one
 // that faces inward is a hollow. Edges are matched by the positions of their vertices in the list.
 pub fn Mesh.new(vertices: [Vec3], triangles: [Triangle]) -> Mesh fails Problem {
+  claim if succeeds {
+    are_within(triangles, vertices.size) and is_closed(triangles)
+  }
+
+  claim if vertices.all(vertex => vertex.is_finite()) and are_within(triangles, vertices.size) {
+    if is_closed(triangles) {
+      never (fails :unmatched_edges(_))
+    } else {
+      fails :unmatched_edges(listed) and lists_unmatched(listed, triangles)
+    }
+  }
+
   if vertices.find_where(vertex => not vertex.is_finite()) is some(index) {
     fail :bad_vertex(index)
   }
@@ -55,6 +67,18 @@ pub fn Mesh.new(vertices: [Vec3], triangles: [Triangle]) -> Mesh fails Problem {
 // Like `new`, for integer vertices. The volume is the exact one, rounded once. Neither it nor the
 // inertia changes by a bit if all the vertices are shifted together.
 pub fn Mesh.from_integers(vertices: [IntegerVertex], triangles: [Triangle]) -> Mesh fails Problem {
+  claim if succeeds {
+    are_within(triangles, vertices.size) and is_closed(triangles)
+  }
+
+  claim if are_within(triangles, vertices.size) {
+    if is_closed(triangles) {
+      never (fails :unmatched_edges(_))
+    } else {
+      fails :unmatched_edges(listed) and lists_unmatched(listed, triangles)
+    }
+  }
+
   exact_volume = six_times_volume(vertices, triangles)
   if exact_volume.is_zero() { fail :too_thin }
   if exact_volume.negative { fail :inside_out }
@@ -80,6 +104,12 @@ pub fn Mesh.from_integers(vertices: [IntegerVertex], triangles: [Triangle]) -> M
 }
 
 pub fn six_times_volume(vertices: [IntegerVertex], triangles: [Triangle]) -> Integer fails Problem {
+  claim succeeds == (are_within(triangles, vertices.size) and is_closed(triangles))
+  claim if succeeds { result.value() == determinant_sum(vertices, triangles) }
+  claim if are_within(triangles, vertices.size) and not is_closed(triangles) {
+    fails :unmatched_edges(listed) and lists_unmatched(listed, triangles)
+  }
+
   check_closed(triangles, vertices.size)
   if triangles.is_empty() { return Integer.from_int(0) }
 
@@ -89,6 +119,11 @@ pub fn six_times_volume(vertices: [IntegerVertex], triangles: [Triangle]) -> Int
 pub fn moments_of(mesh: Mesh) -> Moments { mesh.moments }
 
 fn check_closed(triangles: [Triangle], vertex_count: Size) fails Problem {
+  claim succeeds == (are_within(triangles, vertex_count) and is_closed(triangles))
+  claim if are_within(triangles, vertex_count) and not is_closed(triangles) {
+    fails :unmatched_edges(listed) and lists_unmatched(listed, triangles)
+  }
+
   stray = triangles.find_where(triangle => triangle.any(vertex => vertex >= vertex_count))
   if stray is some(index) { fail :bad_triangle(index) }
 

@@ -3,7 +3,7 @@
 
 import math { ExactSum }
 import vectors { vec3 }
-import ./edges { Triangle }
+import ./edges { Triangle, are_within }
 import ../physics/moments { Mat3, Moments, Vec3, diagonal_sum, is_significant, outer_square }
 import ../physics/sums { SymmetricSum, VectorSum }
 
@@ -18,7 +18,7 @@ const batch_size = 64
 
 // If the volume is 0 or less, the other moments mean nothing.
 pub fn moments_of(vertices: [Vec3], triangles: [Triangle]) -> Moments {
-  require not triangles.is_empty()
+  proved require not triangles.is_empty(), are_within(triangles, vertices.size)
 
   // An apex on the mesh keeps the terms small, wherever the mesh sits.
   found = moments_about(vertices[triangles[0][0]], vertices, triangles)
@@ -34,6 +34,8 @@ pub fn moments_of(vertices: [Vec3], triangles: [Triangle]) -> Moments {
 }
 
 fn moments_about(apex: Vec3, vertices: [Vec3], triangles: [Triangle]) -> Moments {
+  proved require are_within(triangles, vertices.size)
+
   total = integrate(apex, vertices, triangles)
   offset = total.first / total.volume / 4.0
   Moments {
@@ -47,6 +49,8 @@ fn moments_about(apex: Vec3, vertices: [Vec3], triangles: [Triangle]) -> Moments
 }
 
 fn integrate(apex: Vec3, vertices: [Vec3], triangles: [Triangle]) -> Integrals {
+  proved require are_within(triangles, vertices.size)
+
   var volume = ExactSum.new(), first = VectorSum.new(), second = SymmetricSum.new()
   var gross_volume = 0.0, gross_second = 0.0
   for batch in triangles.chunks(batch_size) {

@@ -3,29 +3,33 @@
 
 part of exact
 
+spec data Arm { x: Int, y: Int, z: Int }
+
+spec fn arm(apex: IntegerVertex, vertex: IntegerVertex) -> Arm {
+  Arm { x: vertex[0] - apex[0], y: vertex[1] - apex[1], z: vertex[2] - apex[2] }
+}
+
+spec fn triple_product(u: Arm, v: Arm, w: Arm) -> Int {
+  opaque
+
+  u.x * (v.y * w.z - v.z * w.y) + u.y * (v.z * w.x - v.x * w.z) + u.z * (v.x * w.y - v.y * w.x)
+}
+
 spec fn determinant_about(
   apex: IntegerVertex,
   a: IntegerVertex,
   b: IntegerVertex,
   c: IntegerVertex,
 ) -> Int {
-  opaque
+  triple_product(arm(apex, a), arm(apex, b), arm(apex, c))
+}
 
-  (ux, uy, uz) = (a[0] - apex[0], a[1] - apex[1], a[2] - apex[2])
-  (vx, vy, vz) = (b[0] - apex[0], b[1] - apex[1], b[2] - apex[2])
-  (wx, wy, wz) = (c[0] - apex[0], c[1] - apex[1], c[2] - apex[2])
-  ux * (vy * wz - vz * wy) + uy * (vz * wx - vx * wz) + uz * (vx * wy - vy * wx)
+spec fn term_about(apex: IntegerVertex, vertices: [IntegerVertex], t: Triangle) -> Int {
+  determinant_about(apex, corner(vertices, t[0]), corner(vertices, t[1]), corner(vertices, t[2]))
 }
 
 spec fn sum_about(apex: IntegerVertex, vertices: [IntegerVertex], triangles: [Triangle]) -> Int {
-  triangles.sum(
-    t => determinant_about(
-      apex,
-      corner(vertices, t[0]),
-      corner(vertices, t[1]),
-      corner(vertices, t[2]),
-    )
-  )
+  triangles.sum(t => term_about(apex, vertices, t))
 }
 
 spec fn side_term(apex: IntegerVertex, vertices: [IntegerVertex], side: Edge) -> Int {
@@ -62,4 +66,39 @@ proof fn apex_is_irrelevant(vertices: [IntegerVertex], triangles: [Triangle], ap
 
   one_term_per_side(vertices, triangles, apex)
   side_terms_cancel(vertices, sides(triangles), apex)
+}
+
+// Seen from the mesh's own first vertex, a triangle looks the same wherever the mesh sits.
+proof fn term_is_unmoved(moved: [IntegerVertex], vertices: [IntegerVertex], t: Triangle) {
+  require is_shifted(moved, vertices),
+    t[0] < vertices.size,
+    t[1] < vertices.size,
+    t[2] < vertices.size
+
+  claim term_about(corner(moved, 0), moved, t) == term_about(corner(vertices, 0), vertices, t)
+
+  prove every k in 0..3 {
+    arm(moved[0], moved[t[k]]) == arm(vertices[0], vertices[t[k]])
+  }
+}
+
+pub proof fn shift_is_irrelevant(
+  moved: [IntegerVertex],
+  vertices: [IntegerVertex],
+  triangles: [Triangle],
+) {
+  require are_within(triangles, vertices.size), is_closed(triangles), is_shifted(moved, vertices)
+
+  claim determinant_sum(moved, triangles) == determinant_sum(vertices, triangles)
+
+  spec (moved_apex, apex) = (corner(moved, 0), corner(vertices, 0))
+  apex_is_irrelevant(moved, triangles, moved_apex)
+  apex_is_irrelevant(vertices, triangles, apex)
+  prove every t in triangles {
+    term_about(moved_apex, moved, t) == term_about(apex, vertices, t)
+  } by {
+    term_is_unmoved(moved, vertices, t)
+  }
+
+  sum_same(triangles, t => term_about(moved_apex, moved, t), t => term_about(apex, vertices, t))
 }

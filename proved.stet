@@ -1,0 +1,19 @@
+// Laws that compare two calls. This file is only here for its proofs, and users can't import it.
+
+import ./mass { IntegerVertex, Triangle, six_times_volume }
+import ./mesh/edges { are_within, is_closed }
+import ./mesh/exact { is_shifted, shift_is_irrelevant }
+
+pub proof fn volume_ignores_position(
+  moved: [IntegerVertex],
+  vertices: [IntegerVertex],
+  triangles: [Triangle],
+) {
+  require are_within(triangles, vertices.size), is_closed(triangles), is_shifted(moved, vertices)
+
+  claim if six_times_volume(moved, triangles) returns there {
+    if six_times_volume(vertices, triangles) returns here { there.value() == here.value() }
+  }
+
+  shift_is_irrelevant(moved, vertices, triangles)
+}
