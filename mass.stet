@@ -16,6 +16,7 @@ import big
 import ./mesh/exact { determinant_sum }
 import ./mesh/edges { are_within, is_closed, lists_unmatched }
 import ./mesh/mesh
+import ./mesh/weld as welding
 import ./physics/body { Body, Piece }
 import ./physics/moments { Moments, diagonal_sum, is_in_range, outer_square }
 import ./physics/principal { Principal }
@@ -140,6 +141,19 @@ pub fn six_times_volume(vertices: [IntegerVertex], triangles: [Triangle]) -> big
   }
 
   mesh.six_times_volume(vertices, triangles)
+}
+
+// Returns the triangles, renumbered so that corners at exactly the same position share one vertex.
+// Use it on a mesh that gives each face its own vertices, as an STL file does. The vertices keep
+// their numbers.
+pub fn weld(vertices: [Vec3], triangles: [Triangle]) -> List<Triangle> fails MeshProblem {
+  welding.floats(vertices, triangles)
+}
+
+// Like `weld`, for integer vertices.
+pub fn weld_integers(vertices: [IntegerVertex], triangles: [Triangle]) -> List<Triangle>
+    fails MeshProblem {
+  welding.by_position(vertices, triangles)
 }
 
 // Real matter fills some volume, and is spread out with no negative variance in any direction.

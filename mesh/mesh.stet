@@ -38,7 +38,8 @@ pub Problem is Shown {
 }
 
 // Triangles go counterclockwise as seen from outside. The mesh may have several shells, and one
-// that faces inward is a hollow. Edges are matched by the positions of their vertices in the list.
+// that faces inward is a hollow. Edges are matched by index, so `weld` a mesh that repeats
+// vertices.
 pub fn Mesh.new(vertices: [Vec3], triangles: [Triangle]) -> Mesh fails Problem {
   claim if succeeds {
     are_within(triangles, vertices.size) and is_closed(triangles)
@@ -52,10 +53,7 @@ pub fn Mesh.new(vertices: [Vec3], triangles: [Triangle]) -> Mesh fails Problem {
     }
   }
 
-  if vertices.find_where(vertex => not vertex.is_finite()) is some(index) {
-    fail :bad_vertex(index)
-  }
-
+  check_finite(vertices)
   check_closed(triangles, vertices.size)
   if triangles.is_empty() { fail :too_thin }
 
@@ -117,6 +115,12 @@ pub fn six_times_volume(vertices: [IntegerVertex], triangles: [Triangle]) -> Int
 }
 
 pub fn moments_of(mesh: Mesh) -> Moments { mesh.moments }
+
+pub fn check_finite(vertices: [Vec3]) fails Problem {
+  if vertices.find_where(vertex => not vertex.is_finite()) is some(index) {
+    fail :bad_vertex(index)
+  }
+}
 
 fn check_closed(triangles: [Triangle], vertex_count: Size) fails Problem {
   claim succeeds == (are_within(triangles, vertex_count) and is_closed(triangles))
