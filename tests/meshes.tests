@@ -149,6 +149,24 @@ test "an inside-out mesh is refused" {
   expect Mesh.new(vertices, box_triangles + after(8, flipped(box_triangles))) fails :inside_out
 }
 
+test "a tangle of triangles at any scale is refused, or can be measured" (seed: u32) {
+  var rng = random.new(seed)
+  for _ in 0..50 {
+    var vertices = List<Vec3>()
+    (scale, stretch) = (rng.below(600) - 300, rng.below(80))
+    for _ in 0..8 {
+      vertices.push(random_point(edit rng).map(x => x.ldexp(scale)))
+    }
+
+    vertices[rng.below(8)] *= F64(1.0).ldexp(stretch)
+
+    mesh = Mesh.new(vertices, box_triangles) catch _ { continue }
+    body = measure([Part { shape: :mesh(mesh), density: 1.0, turn: random_turn(edit rng) }])
+    expect body.volume > 0.0 and body.principal_moments[0] >= 0.0
+    expect body.center.is_finite() and body.equivalent_box.size.is_finite()
+  }
+}
+
 test "a mesh whose sums would overflow or underflow is refused" {
   expect Mesh.new(cube(each(1e-70, 1e70, 1e200, 1.7e308)), box_triangles) fails :out_of_range
 }
