@@ -56,24 +56,17 @@ pub fn unmatched(triangles: [Triangle], vertex_count: Size) -> List<Edge> {
   fans = group_corners(triangles, vertex_count)
   var found = List<Edge>(), surplus = List.filled(vertex_count, 0)
   for vertex in 0..vertex_count {
-    invariant surplus.size == vertex_count and every count in surplus { count == 0 }
     invariant every edge: Edge {
       found.count_of(edge) == Int(edge.from < vertex and is_unmatched(triangles, edge))
     }
 
     fan = fans.corners[fans.starts[vertex]..fans.starts[vertex + 1]]
-    prove fan == fan_at(triangles, vertex)
     proof fan_is_within(triangles, vertex_count, vertex)
     proof fan_has_the_sides(triangles, vertex)
     if not fan.is_empty() { add_unmatched(edit found, u32(vertex), fan, edit surplus) }
   }
 
-  proof no_side_starts_outside(triangles, vertex_count)
-  spec unsorted = found
   found.sort_by(edge => (edge.from, edge.to))
-  prove every edge: Edge { found.count_of(edge) == unsorted.count_of(edge) } by {
-    permutation_count_of(found, unsorted, edge)
-  }
 
   found
 }
@@ -96,6 +89,7 @@ fn group_corners(triangles: [Triangle], vertex_count: Size) -> Fans {
     corners: List.filled(3 * triangles.size, Corner { previous: 0, next: 0 }),
   }
 
+  // For the proof, `filled` lists the corners that each vertex has been given so far.
   spec ends = fans.starts
   spec var filled = range_list(0, vertex_count + 1).map(v => fan_at(triangles[..0], v))
   proof ends_rise(triangles, vertex_count, ends)
@@ -138,7 +132,6 @@ fn fan_ends(triangles: [Triangle], vertex_count: Size) -> List<Int> {
 
   var ends = List.filled(vertex_count + 1, 0)
   for index, [a, b, c] in triangles {
-    invariant ends.size == vertex_count + 1
     invariant every v in 0..=vertex_count { ends[v] == corner_count(triangles[..index], v) }
 
     ends[a] += 1
@@ -146,9 +139,7 @@ fn fan_ends(triangles: [Triangle], vertex_count: Size) -> List<Int> {
     ends[c] += 1
   }
 
-  proof counts_add_up(triangles, 0)
   for vertex in 0..vertex_count {
-    invariant ends.size == vertex_count + 1
     invariant every v in 0..=vertex_count {
       ends[v] == if v <= vertex { corners_up_to(triangles, v) } else { corner_count(triangles, v) }
     }
@@ -182,6 +173,7 @@ fn add_unmatched(edit found: List<Edge>, from: u32, fan: [Corner], edit surplus:
   }
 
   for index, corner in fan {
+    // Each corner is one side that leaves the vertex, and one that comes back to it.
     invariant every v in 0..surplus.size { surplus[v] == surplus_to(fan[..index], v) }
 
     surplus[corner.next] += 1

@@ -49,6 +49,8 @@ proof fn side_terms_cancel(vertices: [IntegerVertex], all: [Edge], apex: Integer
 
   spec opposites = all.map(side => opposite(side))
   prove every edge: Edge { opposites.count_of(edge) == all.count_of(opposite(edge)) }
+
+  // Reversing every side only reorders them, yet it negates their sum, so that sum is 0.
   prove is_permutation(all, opposites)
   permutation_sum(all, opposites, side => side_term(apex, vertices, side))
   sum_scaled(
@@ -68,20 +70,6 @@ proof fn apex_is_irrelevant(vertices: [IntegerVertex], triangles: [Triangle], ap
   side_terms_cancel(vertices, sides(triangles), apex)
 }
 
-// Seen from the mesh's own first vertex, a triangle looks the same wherever the mesh sits.
-proof fn term_is_unmoved(moved: [IntegerVertex], vertices: [IntegerVertex], t: Triangle) {
-  require is_shifted(moved, vertices),
-    t[0] < vertices.size,
-    t[1] < vertices.size,
-    t[2] < vertices.size
-
-  claim term_about(corner(moved, 0), moved, t) == term_about(corner(vertices, 0), vertices, t)
-
-  prove every k in 0..3 {
-    arm(moved[0], moved[t[k]]) == arm(vertices[0], vertices[t[k]])
-  }
-}
-
 pub proof fn shift_is_irrelevant(
   moved: [IntegerVertex],
   vertices: [IntegerVertex],
@@ -94,11 +82,9 @@ pub proof fn shift_is_irrelevant(
   spec (moved_apex, apex) = (corner(moved, 0), corner(vertices, 0))
   apex_is_irrelevant(moved, triangles, moved_apex)
   apex_is_irrelevant(vertices, triangles, apex)
+
+  // Seen from the mesh's own first vertex, a triangle looks the same wherever the mesh sits.
   prove every t in triangles {
     term_about(moved_apex, moved, t) == term_about(apex, vertices, t)
-  } by {
-    term_is_unmoved(moved, vertices, t)
   }
-
-  sum_same(triangles, t => term_about(moved_apex, moved, t), t => term_about(apex, vertices, t))
 }

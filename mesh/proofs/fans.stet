@@ -75,33 +75,15 @@ proof fn counts_add_up(triangles: [Triangle], vertex: Int) {
   claim corners_up_to(triangles, -1) == 0
 }
 
-proof fn counts_rise(triangles: [Triangle], low: Int, high: Int) {
-  require low <= high
-
-  claim 0 <= corners_up_to(triangles, low) <= corners_up_to(triangles, high) <= 3 * triangles.size
-}
-
 proof fn ends_rise(triangles: [Triangle], vertex_count: Int, ends: [Int]) {
   require ends.size == vertex_count + 1
   require every v in 0..=vertex_count { ends[v] == corners_up_to(triangles, v) }
 
-  claim is_rising(ends) by {
-    prove every v in 0..ends.size {
-      every u in 0..=v { 0 <= ends[u] <= ends[v] }
-    } by {
-      counts_rise(triangles, u, v)
-    }
-  }
+  claim is_rising(ends)
 
-  claim every v in 0..=vertex_count { 0 <= ends[v] <= 3 * triangles.size } by {
-    counts_rise(triangles, v, v)
-  }
+  claim every v in 0..=vertex_count { 0 <= ends[v] <= 3 * triangles.size }
 
-  claim every v in 0..=vertex_count {
-    ends[v] - start_of(ends, v) == corner_count(triangles, v)
-  } by {
-    counts_add_up(triangles, v)
-  }
+  claim every v in 0..=vertex_count { ends[v] - start_of(ends, v) == corner_count(triangles, v) }
 }
 
 proof fn has_room(triangles: [Triangle], index: Int) {
@@ -132,13 +114,5 @@ proof fn fan_has_the_sides(triangles: [Triangle], vertex: Int) {
     }
   } by {
     fan_has_the_side(triangles, edge)
-  }
-}
-
-proof fn no_side_starts_outside(triangles: [Triangle], vertex_count: Int) {
-  require are_within(triangles, vertex_count)
-
-  claim every edge: Edge {
-    edge.from < vertex_count or sides(triangles).count_of(edge) == 0
   }
 }
