@@ -14,3 +14,18 @@
 4. The box that I get back tumbles just as my assembly does.
 5. I'm never told that a spin axis is determined when symmetry leaves it free.
 6. I never get numbers that no real body has, such as a NaN or a negative mass. I get a refusal.
+
+## Other rules
+- A solid may have a density of 0, and then adds only its volume. A cavity may not.
+- An assembly with no mass is refused, since it has no center.
+- A `turn` of any length but 0 is normalized.
+- A mesh may have several shells, and one that faces inward is a hollow. A stray inward shell outside
+  the rest is refused only if no real body could have the mesh's totals.
+- Solids may share an edge, and a triangle may be collapsed to a line or a point.
+- Unmatched edges are listed in the direction that has the extra triangle, ordered by their vertices.
+- A mesh that's empty, flat, or so thin that rounding would swamp its totals can't be a part.
+  `six_times_volume` still gives its exact volume, which is negative if the mesh is inside out.
+- If each side of the equivalent box is within the tolerance of the next, no axis is determined.
+- The largest component of each of the first two spin axes is positive, and the third makes a
+  right-handed frame.
+- A side of the equivalent box can be 0 if the body is thinner than rounding can resolve.
