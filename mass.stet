@@ -11,7 +11,6 @@ pub module
 
 must only panic explicitly
 
-import arrays
 import big
 import ./mesh/exact { determinant_sum }
 import ./mesh/edges { are_within, is_closed, lists_unmatched }
@@ -167,9 +166,10 @@ fn could_be_real(whole: Body, found: Principal) -> Bool {
 fn describe(whole: Body, found: Principal, symmetry_tolerance: F64) -> Properties {
   // A variance across a very thin body can be below 0 by less than the noise. It counts as 0, in
   // the tensor too, so that no moment of inertia is ever negative.
-  [long, middle, short] = arrays.map(found.variances, variance => max(variance, 0.0))
+  [first, second, third] = found.variances
+  (long, middle, short) = (max(first, 0.0), max(second, 0.0), max(third, 0.0))
   [x, y, z] = found.axes
-  covariance = if found.variances[2] < 0.0 {
+  covariance = if third < 0.0 {
     outer_square(x) * long + outer_square(y) * middle
   } else {
     whole.covariance
