@@ -78,7 +78,9 @@ pub type SpinAxes = determined([Vec3; 3]) | only_one(Vec3) | undetermined
 // aren't all determined, `turn` is one of the many that would do.
 pub data EquivalentBox { size: Vec3, turn: Quat }
 
-// This is loose enough to see the symmetry of a shape whose coordinates were once 32-bit floats.
+// This is loose enough to see the symmetry of a shape whose coordinates were once 32-bit floats,
+// but only if they're at most about five times its thickness. Farther from the origin, rounding
+// bends the shape by more than this. README.md says what to pass then.
 pub const default_symmetry_tolerance = 1e-6
 
 // Why an assembly was refused. A number is the position of the part at fault, starting from 0.

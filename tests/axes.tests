@@ -1,11 +1,14 @@
-import mass { Part, Properties, Shape, measure }
+import mass { Mesh, Part, Properties, Shape, measure }
 import math { tau }
-import random
+import random { Rng }
+import sim
+import tasks
 import vectors { vec3 }
 import ./helpers {
   is_along, is_close, moved, moves_like, random_assembly, random_point, random_solid, random_turn,
   stand_in, turn_about,
 }
+import ./shapes { top }
 
 const up = vec3(0.0, 0.0, 1.0)
 
@@ -28,6 +31,17 @@ test "spinning about a principal axis gives momentum along that axis" (seed: u32
   for index, axis in axes {
     expect is_close(axis.length(), 1.0)
     expect (body.inertia.apply(axis) - axis * body.principal_moments[index]).length() < 1e-13 * most
+  }
+}
+
+test "the largest component of each of the first two axes is positive" (seed: u32) {
+  var rng = random.new(seed)
+  for _ in 0..20 {
+    body = measure([Part { shape: :box(3.0, 2.0, 1.0), density: 1.0, turn: random_turn(edit rng) }])
+    :determined(axes) = body.spin_axes else panic("a brick has no symmetry")
+    for axis in axes[..2] {
+      expect max(axis.x, max(axis.y, axis.z)) >= -min(axis.x, min(axis.y, axis.z))
+    }
   }
 }
 
@@ -98,4 +112,44 @@ test "the axes don't depend on the unit of length" {
   turn = turn_about(vec3(1.0, 2.0, 3.0), 1.0)
   brick = measure([Part { shape: :box(3.0 * unit, 2.0 * unit, unit), density: 1.0, turn }])
   expect brick.spin_axes is :determined(axes) and is_along(axes[2], turn.rotate(up))
+}
+
+test "with no tolerance, sides that differ by more than rounding are told apart" (seed: u32) {
+  var rng = random.new(seed)
+  part = Part { shape: :box(1.0, 1.0 + 1e-12, 2.0), density: 1.0, turn: random_turn(edit rng) }
+  expect measure([part], symmetry_tolerance: 0.0).spin_axes is :determined(_)
+}
+
+test "a tolerance that's negative, or 1 or more, panics" {
+  sim.allow_panics(1)
+  tolerance = each(-1e-9, 1.0, F64.nan())
+  parts = [Part { shape: :sphere(1.0), density: 1.0 }]
+  expect tasks.isolated(() => measure(parts, tolerance)) fails tasks.StopReport { .. }
+}
+
+// A top that was turned at random, moved this far from the origin and then rounded to 32 bits. It's
+// at least 1.5 thick, and reaches 2 from its own origin.
+fn rounded_top(edit rng: Rng, sides: u32, distance: F64) -> Part {
+  (vertices, triangles) = top(sides)
+  (turn, at) = (random_turn(edit rng), random_turn(edit rng).rotate(up * distance))
+  rounded = vertices.map(vertex => (turn.rotate(vertex) + at).to_f32().to_f64())
+  Part { shape: :mesh(Mesh.new(rounded, triangles)), density: 1.0 }
+}
+
+test "the default tolerance sees a 32-bit top's symmetry five thicknesses away" (seed: u32) {
+  var rng = random.new(seed)
+  part = rounded_top(edit rng, each(u32(3), 6), 8.0)
+  expect measure([part]).spin_axes is :only_one(_)
+}
+
+test "a 32-bit top that's far away needs the tolerance that README.md gives" {
+  var rng = random.new(1), missed = 0
+  distance = each(100.0, 10_000.0)
+  for _ in 0..100 {
+    parts = [rounded_top(edit rng, 6, distance)]
+    if measure(parts).spin_axes is :determined(_) { missed += 1 }
+    expect measure(parts, symmetry_tolerance: 2e-7 * distance / 2.0).spin_axes is :only_one(_)
+  }
+
+  expect missed > 50
 }

@@ -33,6 +33,21 @@ pub fn after(count: u32, triangles: [Triangle]) -> List<Triangle> {
   triangles.map(([a, b, c]) => [a + count, b + count, c + count])
 }
 
+// A spinning top along z: a regular polygon of radius 1, with a point above it and one below.
+pub fn top(sides: u32) -> (List<Vec3>, List<Triangle>) {
+  var vertices: List<Vec3> = [vec3(0.0, 0.0, 2.0), vec3(0.0, 0.0, -1.0)]
+  var triangles = List<Triangle>()
+  for i in 0..sides {
+    angle = tau * F64(i) / F64(sides)
+    vertices.push(vec3(angle.cos(), angle.sin(), 0.0))
+
+    (here, next) = (2 + i, 2 + (i + 1) % sides)
+    triangles.extend([[0, here, next], [1, next, here]])
+  }
+
+  (vertices, triangles)
+}
+
 // A torus about z, with `steps` steps in each of its two directions.
 pub fn torus(radius: F64, tube_radius: F64, steps: u32) -> (List<Vec3>, List<Triangle>) {
   var vertices = List<Vec3>(), triangles = List<Triangle>()
