@@ -19,6 +19,7 @@ import ./mesh/weld as welding
 import ./physics/body { Body, Piece }
 import ./physics/moments { Moments, diagonal_sum, is_in_range, outer_square }
 import ./physics/principal { Principal }
+import ./physics/rotations
 
 pub type Vec3 = moments.Vec3
 pub type Mat3 = moments.Mat3
@@ -220,7 +221,7 @@ fn Part.to_piece(self, index: Int) -> Piece fails Problem {
   // Whoever writes this means "empty", and would otherwise get a body with no hole in it.
   if @is_cavity and @density == 0.0 { fail :massless_cavity(index) }
 
-  turn = @turn.normalize() else fail :bad_placement(index)
+  turn = rotations.normalized(@turn) else fail :bad_placement(index)
   if not @at.is_finite() { fail :bad_placement(index) }
 
   has_usable_mass = @density == 0.0 or is_in_range(@density * shape.volume)

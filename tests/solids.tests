@@ -44,6 +44,13 @@ test "a turn is counterclockwise, and needn't have a length of 1" {
   expect is_close_matrix(bar.inertia, expected)
 }
 
+test "a turn is normalized even if its squared length underflows or overflows" {
+  length = each(5e-324, 1e-200, 1e-160, 1e160, F64.max_value())
+  turn = Quat { parts: [0.0, 0.0, length, each(length, -length)] }
+  bar = measure([Part { shape: :box(3.0, 1.0, 1.0), density: 4.0, turn }])
+  expect is_close_matrix(bar.inertia, diagonal(10.0, 2.0, 10.0))
+}
+
 test "cutting a box in two changes nothing" (seed: u32) {
   var rng = random.new(seed)
   (left, right, density) = (random_size(edit rng), random_size(edit rng), random_size(edit rng))
