@@ -17,7 +17,7 @@ import ./mesh/edges { are_within, is_closed, lists_unmatched }
 import ./mesh/mesh
 import ./mesh/weld as welding
 import ./physics/body { Body, Piece }
-import ./physics/moments { Moments, diagonal_sum, is_in_range, outer_square }
+import ./physics/moments { Moments, diagonal_sum, is_finite, is_in_range, outer_square }
 import ./physics/principal { Principal }
 import ./physics/rotations
 
@@ -128,7 +128,14 @@ pub fn measure(parts: [Part], symmetry_tolerance: F64 = default_symmetry_toleran
   spread = diagonal_sum(whole.covariance)
   if not [whole.volume, whole.mass, whole.mass * spread].all(is_in_range) { fail :out_of_range }
 
-  describe(whole, found, symmetry_tolerance)
+  // Rounding can make a moment a little more than the mass times the spread, so it may still
+  // overflow.
+  properties = describe(whole, found, symmetry_tolerance)
+  if not (is_in_range(properties.principal_moments[2]) and is_finite(properties.inertia)) {
+    fail :out_of_range
+  }
+
+  properties
 }
 
 // Returns exactly six times the volume of a closed mesh, which is a whole number if the vertices

@@ -91,5 +91,9 @@ pub fn outer_square(v: Vec3) -> Mat3 { Mat3 { x: v * v.x, y: v * v.y, z: v * v.z
 // center.
 pub fn diagonal_sum(matrix: Mat3) -> F64 { matrix.x.x + matrix.y.y + matrix.z.z }
 
+pub fn is_finite(matrix: Mat3) -> Bool {
+  matrix.x.is_finite() and matrix.y.is_finite() and matrix.z.is_finite()
+}
+
 // Whether a positive amount has escaped both overflow and underflow, with all of its digits.
 pub fn is_in_range(amount: F64) -> Bool { F64.smallest_normal() <= amount <= F64.max_value() }

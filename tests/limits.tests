@@ -1,7 +1,7 @@
 // Tries bodies on both sides of each line between an answer and a refusal. Rounding is allowed
 // about 1e-14 of the terms in a total, so the cases are a few times that from their line.
 
-import mass { Mesh, Part, Properties, Triangle, Vec3, measure }
+import mass { Mesh, Part, Properties, Quat, Triangle, Vec3, measure }
 import random
 import vectors { vec3 }
 import ./helpers { diagonal, is_close, is_close_matrix, moved, random_turn, turn_about }
@@ -133,4 +133,41 @@ test "a part whose own volume or mass has underflowed is refused" {
   speck = Part { shape: :box(1e-105, 1e-105, 1e-105), density: 1e300 }
   expect measure([cube, speck]) fails :out_of_range
   expect measure([cube, Part { ..cube, density: 1e-320 }]) fails :out_of_range
+}
+
+test "a plate whose largest moment only just overflows is refused" {
+  plate = Part {
+    shape: :box(15999334110.74291, 1e10, 1.0),
+    density: 3.7876591948690886e268,
+    turn: Quat {
+      parts: [0.43257244207092826, 0.4572181668844163, 0.4327727011134207, 0.16909678226945735],
+    },
+  }
+
+  expect measure([plate]) fails :out_of_range
+}
+
+test "the densest plate that's accepted has finite moments" (seed: u32) {
+  var rng = random.new(seed)
+  plate = Part {
+    shape: :box(1e10 * (1.0 + rng.float()), 1e10, 1.0),
+    density: 1.0,
+    turn: if rng.below(4) == 0 { Quat.identity() } else { random_turn(edit rng) },
+  }
+
+  // Positive floats are in the same order as their bits.
+  var accepted = plate.density.bits(), refused = F64.max_value().bits()
+  while refused - accepted > 1 {
+    middle = accepted + (refused - accepted) / 2
+    _ = measure([Part { ..plate, density: F64.from_bits(middle) }]) catch _ {
+      refused = middle
+      continue
+    }
+
+    accepted = middle
+  }
+
+  body = measure([Part { ..plate, density: F64.from_bits(accepted) }])
+  expect is_close(body.principal_moments[2], F64.max_value())
+  expect [body.inertia.x, body.inertia.y, body.inertia.z].all(column => column.is_finite())
 }
