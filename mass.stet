@@ -122,7 +122,7 @@ pub fn measure(parts: [Part], symmetry_tolerance: F64 = default_symmetry_toleran
   whole = body.combine(pieces) else fail :no_mass
   if not (is_in_range(whole.variance_noise) and whole.center.is_finite()) { fail :out_of_range }
 
-  found = principal.of(whole.covariance)
+  found = principal.of(whole.covariance) else fail :out_of_range
   if not could_be_real(whole, found) { fail :cavity_outside_material }
 
   spread = diagonal_sum(whole.covariance)

@@ -148,6 +148,7 @@ fn check_solid(found: Moments) fails Problem {
   }
 
   // This catches a stray shell that faces inward, if it's far enough from the rest.
-  [_, _, least] = principal.of(found.covariance).variances
+  spread = principal.of(found.covariance) else fail :out_of_range
+  [_, _, least] = spread.variances
   if found.volume * least < -rounding * gross_second { fail :inside_out }
 }

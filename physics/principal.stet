@@ -1,73 +1,105 @@
 // Finds the directions in which a body is most and least spread out, by Jacobi's method. They are
 // the eigenvectors of its covariance, and so of its inertia too.
 
+part proofs/jacobi
+
 import vectors { vec3 }
-import ./moments { Mat3, Vec3, diagonal_sum }
+import ./moments { Mat3, Vec3, is_finite }
 
 // The variances are in descending order, and each goes with the axis at the same position. The axes
 // are perpendicular unit vectors that make a right-handed frame.
 pub data Principal { variances: [F64; 3], axes: [Vec3; 3] }
 
-// A covariance as it's seen from `axes`.
-type Frame { matrix: [[F64; 3]; 3], axes: [Vec3; 3] }
+// A covariance as it's seen from `axes`. `variances` is its diagonal. The other elements are kept
+// as fractions of `scale`, so that they can't overflow or underflow on their way to 0.
+type Frame { axes: Mat3, variances: Vec3, xy: F64, yz: F64, zx: F64, scale: F64 }
 
-// Each sweep roughly squares the error, so about five are enough for any finite matrix.
-const max_sweeps = 50
+data Angle { cosine: F64, sine: F64, tangent: F64 }
 
-pub fn of(covariance: Mat3) -> Principal {
+const negligible: F64 = F64.epsilon() * F64.epsilon()
+
+// Each sweep roughly squares the error, so about five are enough. The proof only shows that each
+// takes off three fifths of it, and so needs this many.
+const max_sweeps = 90
+
+// Returns none if the covariance isn't finite.
+pub fn of(covariance: Mat3) -> Principal? {
+  claim never panics
+  claim (result is none) == not is_finite(covariance)
+
+  if not is_finite(covariance) { return none }
+
   Mat3 { x, y, z } = covariance
+  largest = x.abs().max(y.abs()).max(z.abs()).max_abs_component()
+  scale = max(largest, F64.smallest_normal())
+  prove 0.0 < scale
+    and scale.is_finite()
+    and x.y.abs() <= scale
+    and y.z.abs() <= scale
+    and z.x.abs() <= scale
   var frame = Frame {
-    matrix: [[x.x, x.y, x.z], [y.x, y.y, y.z], [z.x, z.y, z.z]],
-    axes: [vec3(1.0, 0.0, 0.0), vec3(0.0, 1.0, 0.0), vec3(0.0, 0.0, 1.0)],
+    axes: Mat3.identity(),
+    variances: vec3(x.x, y.y, z.z),
+    xy: x.y / scale,
+    yz: y.z / scale,
+    zx: z.x / scale,
+    scale,
   }
 
-  negligible = diagonal_sum(covariance).abs() * F64.epsilon() * F64.epsilon()
-  for _ in 0..max_sweeps {
-    var is_diagonal = true
-    for first in 0..3 {
-      second = (first + 1) % 3
-      if frame.matrix[first][second].abs() > negligible {
-        frame.decouple(first, second)
-        is_diagonal = false
-      }
-    }
+  prove frame.xy.abs() <= 1.0 and frame.yz.abs() <= 1.0 and frame.zx.abs() <= 1.0
+  for sweep in 0..max_sweeps {
+    invariant frame.is_within(limit_after(sweep))
 
-    if is_diagonal { return frame.sorted() }
+    if frame.is_diagonal() { return frame.sorted() }
+    proof sweep_shrinks(frame, limit_after(sweep))
+    frame = frame.decoupled().decoupled().decoupled()
   }
 
-  panic("Jacobi's method converges for every finite symmetric matrix")
+  proof last_limit_is_negligible()
+  proof within_is_diagonal(frame, limit_after(max_sweeps))
+  if not frame.is_diagonal() {
+    panic("Jacobi's method converges for every finite symmetric matrix")
+  }
+
+  frame.sorted()
 }
 
-// Turns two of the axes in their plane, by the smallest angle that makes their shared element 0.
-fn Frame.decouple(edit self, p: vectors.Axis, q: vectors.Axis) {
-  require p != q
-
-  shared = @matrix[p][q]
-  cotangent = (@matrix[q][q] - @matrix[p][p]) / shared / 2.0  // This is of twice the angle.
-  tangent = F64(1.0).copysign(cotangent) / (cotangent.abs() + cotangent.hypot(1.0))
-  cosine = 1.0 / tangent.hypot(1.0)
-  sine = tangent * cosine
-
-  r = 3 - p - q
-  (with_p, with_q) = (@matrix[r][p], @matrix[r][q])
-  @matrix[p][p] -= tangent * shared
-  @matrix[q][q] += tangent * shared
-  @set_pair(p, q, 0.0)
-  @set_pair(r, p, cosine * with_p - sine * with_q)
-  @set_pair(r, q, sine * with_p + cosine * with_q)
-
-  (axis_p, axis_q) = (@axes[p], @axes[q])
-  @axes[p] = axis_p * cosine - axis_q * sine
-  @axes[q] = axis_p * sine + axis_q * cosine
+fn Frame.is_diagonal(self) -> Bool {
+  @xy.abs() <= negligible and @yz.abs() <= negligible and @zx.abs() <= negligible
 }
 
-fn Frame.set_pair(edit self, row: vectors.Axis, column: vectors.Axis, value: F64) {
-  @matrix[row][column] = value
-  @matrix[column][row] = value
+// Turns x and y in their plane so that their shared element is 0, and then renames y, z and x as
+// x, y and z. So three calls take each pair in turn, and bring the names back to where they were.
+fn Frame.decoupled(self) -> Frame {
+  Angle { cosine, sine, tangent } = @decoupling_angle()
+  (Mat3 { x, y, z }, transfer) = (@axes, tangent * @xy * @scale)
+  Frame {
+    axes: Mat3 { x: x * sine + y * cosine, y: z, z: x * cosine - y * sine },
+    variances: vec3(@variances.y + transfer, @variances.z, @variances.x - transfer),
+    xy: sine * @zx + cosine * @yz,
+    yz: cosine * @zx - sine * @yz,
+    zx: 0.0,
+    scale: @scale,
+  }
+}
+
+// Returns the smallest such turn, which is at most 45 degrees, or 0 if it's too small to matter.
+fn Frame.decoupling_angle(self) -> Angle {
+  claim result.is_small()
+
+  cotangent = (@variances.y - @variances.x) / @scale / @xy / 2.0  // This is of twice the angle.
+  if not (@xy.abs() > negligible and cotangent.abs() < 1e50) {
+    return Angle { cosine: 1.0, sine: 0.0, tangent: 0.0 }
+  }
+
+  tangent = F64(1.0).copysign(cotangent) / (cotangent.abs() + (cotangent * cotangent + 1.0).sqrt())
+  prove tangent.abs() <= 1.0
+  cosine = 1.0 / (tangent * tangent + 1.0).sqrt()
+  Angle { cosine, sine: tangent * cosine, tangent }
 }
 
 fn Frame.sorted(self) -> Principal {
-  var pairs = [(@matrix[0][0], @axes[0]), (@matrix[1][1], @axes[1]), (@matrix[2][2], @axes[2])]
+  var pairs = [(@variances.x, @axes.x), (@variances.y, @axes.y), (@variances.z, @axes.z)]
   pairs.sort_by(((variance, _)) => -variance)
   (first, second) = (pointing_forward(pairs[0].1), pointing_forward(pairs[1].1))
   Principal {
