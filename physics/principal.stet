@@ -1,7 +1,7 @@
 // Finds the directions in which a body is most and least spread out, by Jacobi's method. They are
 // the eigenvectors of its covariance, and so of its inertia too.
 
-part proofs/jacobi
+part proofs/jacobi, proofs/axes
 
 import vectors { vec3 }
 import ./moments { Mat3, Vec3, is_finite }
@@ -9,6 +9,28 @@ import ./moments { Mat3, Vec3, is_finite }
 // The variances are in descending order, and each goes with the axis at the same position. The axes
 // are perpendicular unit vectors that make a right-handed frame.
 pub data Principal { variances: [F64; 3], axes: [Vec3; 3] }
+
+// Both are unit vectors, and they're perpendicular, to within the error.
+pub spec fn are_orthonormal(a: Vec3, b: Vec3, error: F64) -> Bool {
+  is_bounded(a)
+    and is_bounded(b)
+    and (a.dot(a) - 1.0).abs() <= error
+    and (b.dot(b) - 1.0).abs() <= error
+    and a.dot(b).abs() <= error
+}
+
+pub spec fn is_bounded(v: Vec3) -> Bool {
+  v.x.abs() <= 1.1 and v.y.abs() <= 1.1 and v.z.abs() <= 1.1
+}
+
+pub spec fn is_right_handed_frame(axes: [Vec3; 3]) -> Bool {
+  are_orthonormal(axes[0], axes[1], 1e-6) and identical(axes[2], axes[0].cross(axes[1]))
+}
+
+// No component is as far below 0 as the greatest is above it, unless they tie.
+pub spec fn points_forward(axis: Vec3) -> Bool {
+  max(axis.x, max(axis.y, axis.z)) >= -min(axis.x, min(axis.y, axis.z))
+}
 
 // A covariance as it's seen from `axes`. `variances` is its diagonal. The other elements are kept
 // as fractions of `scale`, so that they can't overflow or underflow on their way to 0.
@@ -26,6 +48,11 @@ const max_sweeps = 90
 pub fn of(covariance: Mat3) -> Principal? {
   claim never panics
   claim (result is none) == not is_finite(covariance)
+  claim if result is some(found) {
+    is_right_handed_frame(found.axes)
+      and points_forward(found.axes[0])
+      and points_forward(found.axes[1])
+  }
 
   if not is_finite(covariance) { return none }
 
@@ -49,9 +76,11 @@ pub fn of(covariance: Mat3) -> Principal? {
   prove frame.xy.abs() <= 1.0 and frame.yz.abs() <= 1.0 and frame.zx.abs() <= 1.0
   for sweep in 0..max_sweeps {
     invariant frame.is_within(limit_after(sweep))
+    invariant has_unit_rows(frame.axes, F64(sweep) * 2e-13)
 
     if frame.is_diagonal() { return frame.sorted() }
     proof sweep_shrinks(frame, limit_after(sweep))
+    proof sweep_keeps_rows(frame, sweep)
     frame = frame.decoupled().decoupled().decoupled()
   }
 
@@ -99,9 +128,20 @@ fn Frame.decoupling_angle(self) -> Angle {
 }
 
 fn Frame.sorted(self) -> Principal {
+  proved require has_unit_rows(@axes, 1e-10)
+
+  claim is_right_handed_frame(result.axes)
+  claim points_forward(result.axes[0]) and points_forward(result.axes[1])
+
+  proof columns_follow_rows(@axes)
   var pairs = [(@variances.x, @axes.x), (@variances.y, @axes.y), (@variances.z, @axes.z)]
-  pairs.sort_by(((variance, _)) => -variance)
+  if pairs[0].0 < pairs[1].0 { pairs.swap(0, 1) }
+  if pairs[1].0 < pairs[2].0 { pairs.swap(1, 2) }
+  if pairs[0].0 < pairs[1].0 { pairs.swap(0, 1) }
+
   (first, second) = (pointing_forward(pairs[0].1), pointing_forward(pairs[1].1))
+  prove are_orthonormal(pairs[0].1, pairs[1].1, 9e-7)
+  proof signs_are_irrelevant(pairs[0].1, pairs[1].1)
   Principal {
     variances: [pairs[0].0, pairs[1].0, pairs[2].0],
     axes: [first, second, first.cross(second)],
@@ -110,5 +150,8 @@ fn Frame.sorted(self) -> Principal {
 
 // An axis could point either way, so choose the way that makes its largest component positive.
 fn pointing_forward(axis: Vec3) -> Vec3 {
+  claim identical(result, axis) or identical(result, -axis)
+  claim if is_bounded(axis) { points_forward(result) }
+
   if axis.component(axis.dominant_axis()) < 0.0 { -axis } else { axis }
 }
