@@ -9,7 +9,7 @@
 
 pub module
 
-must only panic explicitly
+must not panic
 
 import big
 import ./mesh/exact { determinant_sum }
@@ -18,7 +18,7 @@ import ./mesh/mesh
 import ./mesh/weld as welding
 import ./physics/body { Body, Piece }
 import ./physics/moments { Moments, diagonal_sum, is_finite, is_in_range, outer_square }
-import ./physics/principal { Principal }
+import ./physics/principal { Principal, is_right_handed_frame }
 import ./physics/rotations
 
 pub type Vec3 = moments.Vec3
@@ -174,18 +174,18 @@ fn could_be_real(whole: Body, found: Principal) -> Bool {
 }
 
 fn describe(whole: Body, found: Principal, symmetry_tolerance: F64) -> Properties {
+  proved require is_right_handed_frame(found.axes)
+
   // A variance across a very thin body can be below 0 by less than the noise. It counts as 0, in
   // the tensor too, so that no moment of inertia is ever negative.
   [first, second, third] = found.variances
   (long, middle, short) = (max(first, 0.0), max(second, 0.0), max(third, 0.0))
-  [x, y, z] = found.axes
+  [x, y, _] = found.axes
   covariance = if third < 0.0 {
     outer_square(x) * long + outer_square(y) * middle
   } else {
     whole.covariance
   }
-
-  turn = Quat.from_mat3(Mat3 { x, y, z }) else panic("the principal axes make a rotation")
 
   Properties {
     volume: whole.volume,
@@ -200,7 +200,7 @@ fn describe(whole: Body, found: Principal, symmetry_tolerance: F64) -> Propertie
     spin_axes: spin_axes(found, symmetry_tolerance, whole.variance_noise),
     equivalent_box: EquivalentBox {
       size: moments.box_size(Vec3 { x: long, y: middle, z: short }),
-      turn,
+      turn: rotations.onto(found.axes),
     },
   }
 }

@@ -89,8 +89,8 @@ pub fn Mesh.from_integers(vertices: [IntegerVertex], triangles: [Triangle]) -> M
   found = tetrahedra.moments_of(arms, triangles)
   check_solid(found)
 
-  volume =
-    exact_volume.divide_to_float(Integer.from_int(6)) else panic("a volume is far below 2^1024")
+  // None means that the quotient is too large for a float.
+  volume = exact_volume.divide_to_float(Integer.from_int(6)) else fail :out_of_range
   Mesh {
     moments: Moments {
       ..found,
