@@ -11,15 +11,21 @@ pub module
 
 must not panic
 
+part promises
+
 import big
 import ./mesh/exact { determinant_sum }
 import ./mesh/edges { are_within, is_closed, lists_unmatched }
 import ./mesh/mesh
 import ./mesh/weld as welding
 import ./physics/body { Body, Piece }
-import ./physics/moments { Moments, diagonal_sum, is_finite, is_in_range, outer_square }
-import ./physics/principal { Principal, is_right_handed_frame }
-import ./physics/rotations
+import ./physics/moments {
+  Moments, diagonal_sum, is_finite, is_in_range, is_symmetric, outer_square,
+}
+import ./physics/principal {
+  Principal, is_descending, is_right_handed_frame, keeps_signs, points_forward,
+}
+import ./physics/rotations { has_length_one }
 
 pub type Vec3 = moments.Vec3
 pub type Mat3 = moments.Mat3
@@ -116,6 +122,14 @@ pub fn measure(parts: [Part], symmetry_tolerance: F64 = default_symmetry_toleran
     fails Problem {
   require 0.0 <= symmetry_tolerance < 1.0
 
+  claim if succeeds { has_real_totals(result) }
+  claim if succeeds { has_real_inertia(result.inertia) }
+  claim if succeeds { has_real_moments(result.principal_moments) }
+  claim if succeeds { is_real_box(result.equivalent_box) }
+  claim if succeeds and result.spin_axes is :determined(axes) {
+    is_right_handed_frame(axes) and points_forward(axes[0]) and points_forward(axes[1])
+  }
+
   var pieces = List<Piece>()
   for index, part in parts { pieces.push(part.to_piece(index)) }
 
@@ -174,7 +188,17 @@ fn could_be_real(whole: Body, found: Principal) -> Bool {
 }
 
 fn describe(whole: Body, found: Principal, symmetry_tolerance: F64) -> Properties {
-  proved require is_right_handed_frame(found.axes)
+  proved require is_right_handed_frame(found.axes), is_descending(found.variances)
+  proved require is_in_range(whole.mass), found.variances[0] > 0.0, not found.variances[2].is_nan()
+  proved require is_symmetric(whole.covariance), keeps_signs(found, whole.covariance)
+
+  claim if is_in_range(result.principal_moments[2]) {
+    has_real_moments(result.principal_moments) and is_real_box(result.equivalent_box)
+  }
+
+  claim if is_in_range(result.principal_moments[2]) and is_finite(result.inertia) {
+    has_real_inertia(result.inertia)
+  }
 
   // A variance across a very thin body can be below 0 by less than the noise. It counts as 0, in
   // the tensor too, so that no moment of inertia is ever negative.
@@ -185,6 +209,13 @@ fn describe(whole: Body, found: Principal, symmetry_tolerance: F64) -> Propertie
     outer_square(x) * long + outer_square(y) * middle
   } else {
     whole.covariance
+  }
+
+  prove if not second.is_nan() { 0.0 <= short <= middle <= long and long > 0.0 }
+  prove if is_in_range(whole.mass * (long + middle)) { long.is_finite() and middle.is_finite() }
+  prove if long.is_finite() and middle.is_finite() { is_symmetric(covariance) }
+  prove if long.is_finite() and middle.is_finite() {
+    covariance.x.x >= 0.0 and covariance.y.y >= 0.0 and covariance.z.z >= 0.0
   }
 
   Properties {

@@ -1,7 +1,7 @@
 // Adds up the pieces of an assembly.
 
 import math { ExactSum }
-import ./moments { Mat3, Moments, Vec3, outer_square, rounding }
+import ./moments { Mat3, Moments, Vec3, is_symmetric, outer_square, rounding }
 import ./sums { SymmetricSum, VectorSum }
 
 // A shape that has been turned into the assembly's axes, and has its own origin at `at`.
@@ -33,6 +33,8 @@ fn Piece.offset_from(self, other: Piece) -> Vec3 {
 
 // Returns none if the pieces leave no more mass than rounding could explain, and so have no center.
 pub fn combine(pieces: [Piece]) -> Body? {
+  claim if result is some(whole) { is_symmetric(whole.covariance) }
+
   var volume = ExactSum.new(), total_mass = ExactSum.new(), volume_noise = 0.0, mass_noise = 0.0
   for piece in pieces {
     volume.add(piece.volume())

@@ -35,8 +35,23 @@ pub fn is_significant(total: F64, gross: F64) -> Bool { total.abs() > 16.0 * rou
 
 pub fn of_box(size: Vec3) -> Moments { centered(size.x * size.y * size.z, size * size / 12.0) }
 
+const root_of_12: F64 = F64(12.0).sqrt()
+
 // Returns the size of the box that has these variances along its sides.
-pub fn box_size(variances: Vec3) -> Vec3 { variances.map(F64.sqrt) * F64(12.0).sqrt() }
+pub fn box_size(variances: Vec3) -> Vec3 {
+  claim if 0.0 <= variances.z <= variances.y <= variances.x {
+    0.0 <= result.z <= result.y <= result.x
+  }
+
+  claim if variances.x > 0.0 and variances.x.is_finite() { result.x > 0.0 and result.x.is_finite() }
+
+  roots = variances.map(F64.sqrt)
+  prove if variances.x > 0.0 and variances.x.is_finite() { roots.x <= F64.max_value().sqrt() }
+  prove if variances.x > 0.0 and variances.x.is_finite() { 0.0 < roots.x <= 1e160 }
+  prove if 0.0 < roots.x <= 1e160 { roots.x * 1.0 <= roots.x * root_of_12 <= 1e160 * root_of_12 }
+  prove if 0.0 <= variances.z <= variances.y <= variances.x { 0.0 <= roots.z <= roots.y <= roots.x }
+  roots * root_of_12
+}
 
 pub fn of_cylinder(radius: F64, height: F64) -> Moments {
   across = radius * radius / 4.0
@@ -93,6 +108,10 @@ pub fn diagonal_sum(matrix: Mat3) -> F64 { matrix.x.x + matrix.y.y + matrix.z.z 
 
 pub fn is_finite(matrix: Mat3) -> Bool {
   matrix.x.is_finite() and matrix.y.is_finite() and matrix.z.is_finite()
+}
+
+pub spec fn is_symmetric(m: Mat3) -> Bool {
+  identical(m.x.y, m.y.x) and identical(m.y.z, m.z.y) and identical(m.z.x, m.x.z)
 }
 
 // Whether a positive amount has escaped both overflow and underflow, with all of its digits.

@@ -32,9 +32,21 @@ pub spec fn points_forward(axis: Vec3) -> Bool {
   max(axis.x, max(axis.y, axis.z)) >= -min(axis.x, min(axis.y, axis.z))
 }
 
+pub spec fn is_descending(variances: [F64; 3]) -> Bool {
+  not (variances[0] < variances[1] or variances[1] < variances[2])
+}
+
+// If no variance is negative, then nothing on the covariance's diagonal is.
+pub spec fn keeps_signs(found: Principal, covariance: Mat3) -> Bool {
+  not has_no_negative(found.variances)
+    or has_no_negative([covariance.x.x, covariance.y.y, covariance.z.z])
+}
+
+spec fn has_no_negative(v: [F64; 3]) -> Bool { v[0] >= 0.0 and v[1] >= 0.0 and v[2] >= 0.0 }
+
 // A covariance as it's seen from `axes`. `variances` is its diagonal. The other elements are kept
 // as fractions of `scale`, so that they can't overflow or underflow on their way to 0.
-type Frame { axes: Mat3, variances: Vec3, xy: F64, yz: F64, zx: F64, scale: F64 }
+type Frame { axes: Mat3, variances: [F64; 3], xy: F64, yz: F64, zx: F64, scale: F64 }
 
 data Angle { cosine: F64, sine: F64, tangent: F64 }
 
@@ -48,6 +60,10 @@ const max_sweeps = 90
 pub fn of(covariance: Mat3) -> Principal? {
   claim never panics
   claim (result is none) == not is_finite(covariance)
+  claim if result is some(found) {
+    is_descending(found.variances) and keeps_signs(found, covariance)
+  }
+
   claim if result is some(found) {
     is_right_handed_frame(found.axes)
       and points_forward(found.axes[0])
@@ -66,7 +82,7 @@ pub fn of(covariance: Mat3) -> Principal? {
     and z.x.abs() <= scale
   var frame = Frame {
     axes: Mat3.identity(),
-    variances: vec3(x.x, y.y, z.z),
+    variances: [x.x, y.y, z.z],
     xy: x.y / scale,
     yz: y.z / scale,
     zx: z.x / scale,
@@ -77,6 +93,8 @@ pub fn of(covariance: Mat3) -> Principal? {
   for sweep in 0..max_sweeps {
     invariant frame.is_within(limit_after(sweep))
     invariant has_unit_rows(frame.axes, F64(sweep) * 2e-13)
+    invariant frame.scale > 0.0
+    invariant if has_no_negative(frame.variances) { has_no_negative([x.x, y.y, z.z]) }
 
     if frame.is_diagonal() { return frame.sorted() }
     proof sweep_shrinks(frame, limit_after(sweep))
@@ -100,11 +118,13 @@ fn Frame.is_diagonal(self) -> Bool {
 // Turns x and y in their plane so that their shared element is 0, and then renames y, z and x as
 // x, y and z. So three calls take each pair in turn, and bring the names back to where they were.
 fn Frame.decoupled(self) -> Frame {
+  claim if @scale > 0.0 and has_no_negative(result.variances) { has_no_negative(@variances) }
+
   Angle { cosine, sine, tangent } = @decoupling_angle()
   (Mat3 { x, y, z }, transfer) = (@axes, tangent * @xy * @scale)
   Frame {
     axes: Mat3 { x: x * sine + y * cosine, y: z, z: x * cosine - y * sine },
-    variances: vec3(@variances.y + transfer, @variances.z, @variances.x - transfer),
+    variances: [@variances[1] + transfer, @variances[2], @variances[0] - transfer],
     xy: sine * @zx + cosine * @yz,
     yz: cosine * @zx - sine * @yz,
     zx: 0.0,
@@ -115,14 +135,18 @@ fn Frame.decoupled(self) -> Frame {
 // Returns the smallest such turn, which is at most 45 degrees, or 0 if it's too small to matter.
 fn Frame.decoupling_angle(self) -> Angle {
   claim result.is_small()
+  claim if @scale > 0.0 and @variances[1] > @variances[0] { not (result.tangent * @xy < 0.0) }
+  claim if @scale > 0.0 and @variances[1] < @variances[0] { not (result.tangent * @xy > 0.0) }
 
-  cotangent = (@variances.y - @variances.x) / @scale / @xy / 2.0  // This is of twice the angle.
-  if not (@xy.abs() > negligible and cotangent.abs() < 1e50) {
+  cotangent = (@variances[1] - @variances[0]) / @scale / @xy / 2.0  // This is of twice the angle.
+  if not (@xy.abs() > negligible and cotangent.abs() < 1e25) {
     return Angle { cosine: 1.0, sine: 0.0, tangent: 0.0 }
   }
 
-  tangent = F64(1.0).copysign(cotangent) / (cotangent.abs() + (cotangent * cotangent + 1.0).sqrt())
+  proof tangent_is_small(cotangent)
+  tangent = (1.0 / (cotangent.abs() + (cotangent * cotangent + 1.0).sqrt())).copysign(cotangent)
   prove tangent.abs() <= 1.0
+  proof angle_is_small(tangent)
   cosine = 1.0 / (tangent * tangent + 1.0).sqrt()
   Angle { cosine, sine: tangent * cosine, tangent }
 }
@@ -130,11 +154,14 @@ fn Frame.decoupling_angle(self) -> Angle {
 fn Frame.sorted(self) -> Principal {
   proved require has_unit_rows(@axes, 1e-10)
 
+  claim is_descending(result.variances)
+  claim if has_no_negative(result.variances) { has_no_negative(@variances) }
+
   claim is_right_handed_frame(result.axes)
   claim points_forward(result.axes[0]) and points_forward(result.axes[1])
 
   proof columns_follow_rows(@axes)
-  var pairs = [(@variances.x, @axes.x), (@variances.y, @axes.y), (@variances.z, @axes.z)]
+  var pairs = [(@variances[0], @axes.x), (@variances[1], @axes.y), (@variances[2], @axes.z)]
   if pairs[0].0 < pairs[1].0 { pairs.swap(0, 1) }
   if pairs[1].0 < pairs[2].0 { pairs.swap(1, 2) }
   if pairs[0].0 < pairs[1].0 { pairs.swap(0, 1) }

@@ -73,3 +73,20 @@ proof fn within_is_diagonal(frame: Frame, limit: F64) {
 
   claim frame.is_diagonal()
 }
+
+proof fn tangent_is_small(cotangent: F64) {
+  require cotangent.abs() < 1e25
+
+  claim 0.0 < 1.0 / (cotangent.abs() + (cotangent * cotangent + 1.0).sqrt()) <= 1.0
+
+  prove 1.0 <= (cotangent * cotangent + 1.0).sqrt() <= 1e26
+  prove 1.0 <= cotangent.abs() + (cotangent * cotangent + 1.0).sqrt() <= 1e27
+}
+
+proof fn angle_is_small(tangent: F64) {
+  require tangent.abs() <= 1.0
+
+  spec cosine = 1.0 / (tangent * tangent + 1.0).sqrt()
+
+  claim Angle { cosine, sine: tangent * cosine, tangent }.is_small()
+}
