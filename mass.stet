@@ -17,7 +17,7 @@ import big
 import ./mesh/exact { determinant_sum }
 import ./mesh/edges { are_within, is_closed, lists_unmatched }
 import ./mesh/mesh
-import ./mesh/weld as welding
+import ./mesh/weld as welding { is_weld }
 import ./physics/body { Body, Piece }
 import ./physics/moments {
   Moments, diagonal_sum, is_finite, is_in_range, is_symmetric, outer_square,
@@ -170,12 +170,19 @@ pub fn six_times_volume(vertices: [IntegerVertex], triangles: [Triangle]) -> big
 // Use it on a mesh that gives each face its own vertices, as an STL file does. The vertices keep
 // their numbers.
 pub fn weld(vertices: [Vec3], triangles: [Triangle]) -> List<Triangle> fails MeshProblem {
+  claim succeeds
+    == (vertices.all(vertex => vertex.is_finite()) and are_within(triangles, vertices.size))
+  claim if succeeds { is_weld(result, vertices, triangles) }
+
   welding.floats(vertices, triangles)
 }
 
 // Like `weld`, for integer vertices.
 pub fn weld_integers(vertices: [IntegerVertex], triangles: [Triangle]) -> List<Triangle>
     fails MeshProblem {
+  claim succeeds == are_within(triangles, vertices.size)
+  claim if succeeds { is_weld(result, vertices, triangles) }
+
   welding.by_position(vertices, triangles)
 }
 

@@ -22,6 +22,18 @@ test "separate triangles are refused until they're welded" {
   expect measure([Part { shape: :mesh(mesh), density: 1.0 }]).volume == 6.0
 }
 
+test "-0 and 0 are the same position on each axis" {
+  (zero, negative) =
+    (Vec3.zero(), each(vec3(-0.0, 0.0, 0.0), vec3(0.0, -0.0, 0.0), vec3(0.0, 0.0, -0.0)))
+  expect weld([zero, negative, zero], [[0, 1, 2]]) == [[0, 0, 0]]
+}
+
+test "neighboring floats are different positions on each axis" {
+  step = each(vec3(1.0, 0.0, 0.0), vec3(0.0, 1.0, 0.0), vec3(0.0, 0.0, 1.0)) * F64.epsilon()
+  one = vec3(1.0, 1.0, 1.0)
+  expect weld([one, one + step, one], [[0, 1, 2]]) == [[0, 1, 0]]
+}
+
 test "welding doesn't close even the smallest crack" {
   var corners = box_corners()
   corners[0].y = corners[0].y.nextafter(0.0)
