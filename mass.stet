@@ -25,7 +25,7 @@ import ./physics/moments {
 import ./physics/principal {
   Principal, is_descending, is_right_handed_frame, keeps_signs, points_forward,
 }
-import ./physics/rotations { has_length_one }
+import ./physics/rotations { has_direction, has_length_one }
 
 pub type Vec3 = moments.Vec3
 pub type Mat3 = moments.Mat3
@@ -122,6 +122,11 @@ pub fn measure(parts: [Part], symmetry_tolerance: F64 = default_symmetry_toleran
     fails Problem {
   require 0.0 <= symmetry_tolerance < 1.0
 
+  claim if succeeds {
+    every part in parts { is_valid(part) }
+  }
+
+  claim if fails problem { is_true_of(parts, problem) }
   claim if succeeds { has_real_totals(result) }
   claim if succeeds { has_real_inertia(result.inertia) }
   claim if succeeds { has_real_moments(result.principal_moments) }
@@ -131,7 +136,11 @@ pub fn measure(parts: [Part], symmetry_tolerance: F64 = default_symmetry_toleran
   }
 
   var pieces = List<Piece>()
-  for index, part in parts { pieces.push(part.to_piece(index)) }
+  for index, part in parts {
+    invariant every earlier in parts[..index] { is_valid(earlier) }
+
+    pieces.push(part.to_piece(index))
+  }
 
   whole = body.combine(pieces) else fail :no_mass
   if not (is_in_range(whole.variance_noise) and whole.center.is_finite()) { fail :out_of_range }
@@ -196,7 +205,10 @@ fn could_be_real(whole: Body, found: Principal) -> Bool {
 
 fn describe(whole: Body, found: Principal, symmetry_tolerance: F64) -> Properties {
   proved require is_right_handed_frame(found.axes), is_descending(found.variances)
-  proved require is_in_range(whole.mass), found.variances[0] > 0.0, not found.variances[2].is_nan()
+  proved require is_in_range(whole.mass), found.variances[0] > 0.0
+  proved require 0.0 <= symmetry_tolerance < 1.0,
+    is_in_range(whole.variance_noise),
+    found.variances[2] >= -whole.variance_noise
   proved require is_symmetric(whole.covariance), keeps_signs(found, whole.covariance)
 
   claim if is_in_range(result.principal_moments[2]) {
@@ -211,19 +223,14 @@ fn describe(whole: Body, found: Principal, symmetry_tolerance: F64) -> Propertie
   // the tensor too, so that no moment of inertia is ever negative.
   [first, second, third] = found.variances
   (long, middle, short) = (max(first, 0.0), max(second, 0.0), max(third, 0.0))
-  [x, y, _] = found.axes
   covariance = if third < 0.0 {
-    outer_square(x) * long + outer_square(y) * middle
+    flat_covariance(found.axes, long, middle)
   } else {
     whole.covariance
   }
 
   prove if not second.is_nan() { 0.0 <= short <= middle <= long and long > 0.0 }
   prove if is_in_range(whole.mass * (long + middle)) { long.is_finite() and middle.is_finite() }
-  prove if long.is_finite() and middle.is_finite() { is_symmetric(covariance) }
-  prove if long.is_finite() and middle.is_finite() {
-    covariance.x.x >= 0.0 and covariance.y.y >= 0.0 and covariance.z.z >= 0.0
-  }
 
   Properties {
     volume: whole.volume,
@@ -243,8 +250,32 @@ fn describe(whole: Body, found: Principal, symmetry_tolerance: F64) -> Propertie
   }
 }
 
+// Returns the covariance of a body with these variances along the first two axes, and no thickness.
+fn flat_covariance(axes: [Vec3; 3], long: F64, middle: F64) -> Mat3 {
+  proved require is_right_handed_frame(axes)
+
+  claim if 0.0 <= middle <= long <= F64.max_value() {
+    is_symmetric(result) and result.x.x >= 0.0 and result.y.y >= 0.0 and result.z.z >= 0.0
+  }
+
+  outer_square(axes[0]) * long + outer_square(axes[1]) * middle
+}
+
 // `noise` is how far rounding may have moved a variance.
 fn spin_axes(found: Principal, tolerance: F64, noise: F64) -> SpinAxes {
+  proved require 0.0 <= tolerance < 1.0, is_in_range(noise), found.variances[2] >= -noise
+  proved require is_descending(found.variances)
+
+  // An axis is only named if no other axis's variance is within rounding of its own.
+  spec is_first_apart = not (found.variances[0] <= found.variances[1] + noise)
+  spec is_last_apart = not (found.variances[1] <= found.variances[2] + noise)
+
+  claim if result is :determined(_) { is_first_apart and is_last_apart }
+  claim if result is :only_one(axis) {
+    (is_first_apart and identical(axis, found.axes[0]))
+      or (is_last_apart and identical(axis, found.axes[2]))
+  }
+
   [long, middle, short] = found.variances
   match (is_tie(long, middle, tolerance, noise), is_tie(middle, short, tolerance, noise)) {
     (false, false) => :determined(found.axes)
@@ -256,10 +287,16 @@ fn spin_axes(found: Principal, tolerance: F64, noise: F64) -> SpinAxes {
 
 // The tolerance is for the sides of a box, and a variance goes as the square of a side.
 fn is_tie(larger: F64, smaller: F64, tolerance: F64, noise: F64) -> Bool {
+  proved require 0.0 <= tolerance < 1.0
+
+  claim if 0.0 <= smaller + noise and larger <= smaller + noise { result }
+
   larger * (1.0 - tolerance) * (1.0 - tolerance) <= smaller + noise
 }
 
 fn Part.to_piece(self, index: Int) -> Piece fails Problem {
+  claim if succeeds { is_valid(self) }
+
   shape = @shape.moments() else fail :bad_size(index)
   if not (@density == 0.0 or is_positive(@density)) { fail :bad_density(index) }
 

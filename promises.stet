@@ -1,6 +1,39 @@
-// What the claims on `measure` mean by the numbers of a real body. A NaN fails each comparison.
+// What the claims on `measure` mean by a valid part, and by the numbers of a real body. A NaN fails
+// each comparison.
 
 part of mass
+
+spec fn is_length(size: F64) -> Bool { 0.0 < size <= F64.max_value() }
+
+spec fn has_sizes(shape: Shape) -> Bool {
+  match shape {
+    :box(x, y, z) => is_length(x) and is_length(y) and is_length(z)
+    :cylinder(radius, height) => is_length(radius) and is_length(height)
+    :sphere(radius) => is_length(radius)
+    :mesh(_) => true
+  }
+}
+
+spec fn has_density(part: Part) -> Bool { 0.0 <= part.density <= F64.max_value() }
+
+spec fn is_massless_cavity(part: Part) -> Bool { part.is_cavity and part.density == 0.0 }
+
+spec fn is_placed(part: Part) -> Bool { part.at.is_finite() and has_direction(part.turn) }
+
+spec fn is_valid(part: Part) -> Bool {
+  has_sizes(part.shape) and has_density(part) and is_placed(part) and not is_massless_cavity(part)
+}
+
+// A problem that names a part names one that really has that fault.
+spec fn is_true_of(parts: [Part], problem: Problem) -> Bool {
+  match problem {
+    :bad_size(index) => parts.get(index) is some(part) and not has_sizes(part.shape)
+    :bad_density(index) => parts.get(index) is some(part) and not has_density(part)
+    :bad_placement(index) => parts.get(index) is some(part) and not is_placed(part)
+    :massless_cavity(index) => parts.get(index) is some(part) and is_massless_cavity(part)
+    :no_mass | :cavity_outside_material | :out_of_range => true
+  }
+}
 
 spec fn has_real_totals(body: Properties) -> Bool {
   0.0 < body.volume < F64.infinity()

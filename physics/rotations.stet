@@ -3,20 +3,48 @@
 import ./moments { Quat, Vec3 }
 import ./principal { is_right_handed_frame }
 
+pub spec fn has_direction(turn: Quat) -> Bool {
+  [x, y, z, w] = turn.parts
+  x.is_finite()
+    and y.is_finite()
+    and z.is_finite()
+    and w.is_finite()
+    and (x != 0.0 or y != 0.0 or z != 0.0 or w != 0.0)
+}
+
 pub spec fn has_length_one(turn: Quat) -> Bool {
   [x, y, z, w] = turn.parts
   (x * x + y * y + z * z + w * w - 1.0).abs() <= 1e-14
 }
 
-// Returns none if the quaternion is 0 or isn't finite.
 pub fn normalized(turn: Quat) -> Quat? {
+  claim (result is not none) == has_direction(turn)
+
   // `normalize` squares the parts, and would lose their digits if the squares left the range of
   // floats.
   [x, y, z, w] = turn.parts
-  largest = max(max(x.abs(), y.abs()), max(z.abs(), w.abs()))
-  if 1e-100 < largest < 1e100 { return turn.normalize() }
+  if 1e-50 < x * x + y * y + z * z + w * w < 1e50 { return turn.normalize() }
+  if not turn.parts.all(F64.is_finite) { return none }
 
-  Quat { parts: [x / largest, y / largest, z / largest, w / largest] }.normalize()
+  largest = max(max(x.abs(), y.abs()), max(z.abs(), w.abs()))
+  if largest == 0.0 { return none }
+
+  proof fraction_of(x, largest)
+  proof fraction_of(y, largest)
+  proof fraction_of(z, largest)
+  proof fraction_of(w, largest)
+  with_length_one(x / largest, y / largest, z / largest, w / largest)
+}
+
+proof fn fraction_of(part: F64, largest: F64) {
+  require part.abs() <= largest, largest > 0.0, largest.is_finite()
+
+  claim (part / largest).abs() <= 1.0
+  claim if part.abs() == largest { (part / largest).abs() == 1.0 }
+
+  prove largest / largest == 1.0
+  prove part == largest or part == -largest or part.abs() != largest
+  prove (-largest) / largest == -1.0
 }
 
 // Returns the rotation that takes x, y and z to these axes. `Quat.from_mat3` gives the same one,
@@ -46,7 +74,7 @@ pub fn onto(axes: [Vec3; 3]) -> Quat {
 
 fn with_length_one(x: F64, y: F64, z: F64, w: F64) -> Quat {
   proved require x.abs() <= 10.0, y.abs() <= 10.0, z.abs() <= 10.0, w.abs() <= 10.0
-  proved require x >= 0.9 or y >= 0.9 or z >= 0.9 or w >= 0.9
+  proved require x.abs() >= 0.9 or y.abs() >= 0.9 or z.abs() >= 0.9 or w.abs() >= 0.9
 
   claim has_length_one(result)
 
