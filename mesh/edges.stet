@@ -30,9 +30,16 @@ pub spec fn is_closed(triangles: [Triangle]) -> Bool {
   every edge: Edge { not is_unmatched(triangles, edge) }
 }
 
-// The list has every unmatched edge once, and nothing else.
+// The list has every unmatched edge once, in order, and nothing else.
 pub spec fn lists_unmatched(listed: [Edge], triangles: [Triangle]) -> Bool {
-  every edge: Edge { listed.count_of(edge) == Int(is_unmatched(triangles, edge)) }
+  is_in_order(listed)
+    and every edge: Edge { listed.count_of(edge) == Int(is_unmatched(triangles, edge)) }
+}
+
+pub spec fn is_in_order(listed: [Edge]) -> Bool {
+  every i in 1..listed.size {
+    (listed[i - 1].from, listed[i - 1].to) <= (listed[i].from, listed[i].to)
+  }
 }
 
 pub spec fn are_within(triangles: [Triangle], vertex_count: Int) -> Bool {

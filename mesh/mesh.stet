@@ -77,6 +77,11 @@ pub fn Mesh.from_integers(vertices: [IntegerVertex], triangles: [Triangle]) -> M
     }
   }
 
+  claim if succeeds {
+    six_times_volume(vertices, triangles).divide_to_float(Integer.from_int(6)) is some(rounded)
+      and identical(result.moments.volume, rounded)
+  }
+
   exact_volume = six_times_volume(vertices, triangles)
   if exact_volume.is_zero() { fail :too_thin }
   if exact_volume.negative { fail :inside_out }
