@@ -19,7 +19,7 @@ test "a frame gives the same rotation as Quat.from_mat3" (seed: u32) {
   expect_round_trip(turn)
 }
 
-test "so do half turns, and those whose parts tie or nearly vanish" {
+test "half turns, and turns whose parts tie or nearly vanish, come back too" {
   values = [-1.0, 0.0, 1e-9, 1.0]
   expect_round_trip(Quat { parts: [each(values), each(values), each(values), each(values)] })
 }

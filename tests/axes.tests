@@ -90,6 +90,21 @@ test "a propeller with three or more blades has only its shaft" (seed: u32) {
   expect body.spin_axes is :only_one(axis) and is_along(axis, turn.rotate(up))
 }
 
+test "any assembly that's repeated about an axis is symmetric, even with no tolerance" (seed: u32) {
+  var rng = random.new(seed), wheel = List<Part>()
+  (spoke, count) = (random_assembly(edit rng), 3 + rng.below(6))
+  for index in 0..count {
+    wheel.append(moved(spoke, turn_about(up, tau * F64(index) / F64(count)), vec3(0.0, 0.0, 0.0)))
+  }
+
+  (vertices, triangles) = top(u32(count))
+  wheel.push(Part { shape: :mesh(Mesh.new(vertices, triangles)), density: 9.0 })
+
+  turn = random_turn(edit rng)
+  body = measure(moved(wheel, turn, random_point(edit rng)), symmetry_tolerance: 0.0)
+  expect body.spin_axes is :only_one(axis) and is_along(axis, turn.rotate(up))
+}
+
 test "the tolerance decides how nearly equal two sides have to be" {
   expect solid(:box(1.0, 1.0 + 0.9e-6, 5.0)).spin_axes == :only_one(up)
   expect solid(:box(1.0, 1.0 + 1.1e-6, 5.0)).spin_axes is :determined(_)

@@ -1,4 +1,4 @@
-import mass { Part, Shape, measure }
+import mass { Mat3, Part, Shape, measure }
 import math { pi }
 import random
 import vectors { vec3 }
@@ -105,6 +105,16 @@ test "any assembly is either refused or has the numbers of a real body" (seed: u
       v => v.is_finite()
     )
     expect inertia.x.x >= 0.0 and inertia.y.y >= 0.0 and inertia.z.z >= 0.0
+
+    // The box has the same inertia, even if it's too thin to be a part itself.
+    (size, rotation) = (body.equivalent_box.size, Mat3.from_quat(body.equivalent_box.turn))
+    squares = (size / size.x) * (size / size.x)
+    relative = diagonal(squares.y + squares.z, squares.x + squares.z, squares.x + squares.y)
+    expect is_close_matrix(
+      rotation.times(relative).times(rotation.transpose()) / relative.z.z,
+      inertia / most,
+    )
+    expect is_close(body.mass * (size.x * size.x / 12.0) * relative.z.z, most)
   }
 }
 

@@ -81,6 +81,20 @@ test "a mesh far from its origin loses no digits, even beside another part" {
   expect results[0].volume == results[1].volume and results[0].inertia == results[1].inertia
 }
 
+test "a far mesh that's placed back at the origin keeps its center's digits" {
+  far = vec3(1e15, -1e15, 1e15)
+  corners = [far, far + vec3(1.0, 0.0, 0.0), far + vec3(0.0, 1.25, 0.0), far + vec3(0.0, 0.0, 3.0)]
+  wedge = Part { shape: :mesh(Mesh.new(corners, tetrahedron_triangles)), density: 1.0, at: -far }
+  expect measure([wedge]).center == vec3(0.25, 0.3125, 0.75)
+}
+
+test "a slanted spike keeps its volume, whichever corner each triangle starts at" {
+  tip = vec3(1e9 / 3.0, 1e9 / 7.0, 6e8)
+  corners = [vec3(0.0, 0.0, 0.0), vec3(1.0, 0.0, 0.0), vec3(0.0, 1.0, 0.0), tip]
+  triangles = tetrahedron_triangles[..2] + [each([u32(1), 2, 3], [2, 3, 1], [3, 1, 2]), [2, 0, 3]]
+  expect is_close(solid(corners, triangles).volume, 1e8, 1e-14)
+}
+
 test "a mesh that starts at the tip of a long spike loses no digits" {
   spike = [
     vec3(1e4 / 3.0, 0.0, 0.0),
@@ -96,6 +110,19 @@ test "a mesh that starts at the tip of a long spike loses no digits" {
 
   together = solid(spike + cube(1.0), tetrahedron_triangles + after(4, box_triangles))
   expect is_same_body(together, apart, 1e-14)
+}
+
+test "a mesh with a short spike is the same whether or not it starts at the tip" (seed: u32) {
+  var rng = random.new(seed)
+  turn = random_turn(edit rng)
+  spike = [vec3(50.0, 0.0, 0.0), vec3(0.5, 1e-4, 0.0), vec3(0.5, 0.0, 0.0), vec3(0.5, 0.0, 1e-4)]
+  vertices = (spike + cube(1.0)).map(vertex => turn.rotate(vertex))
+  (spike_triangles, cube_triangles) = (tetrahedron_triangles, after(4, box_triangles))
+  expect is_same_body(
+    solid(vertices, spike_triangles + cube_triangles),
+    solid(vertices, cube_triangles + spike_triangles),
+    1e-14,
+  )
 }
 
 test "a flat fin so long that its rounding would swamp the inertia is refused" {

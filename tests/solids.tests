@@ -1,4 +1,4 @@
-import mass { Mat3, Part, Quat, Shape, measure }
+import mass { Mat3, Mesh, Part, Quat, Shape, measure }
 import math { pi }
 import random
 import vectors { vec3 }
@@ -6,6 +6,7 @@ import ./helpers {
   diagonal, is_close, is_close_matrix, is_same_body, moved, random_assembly, random_point,
   random_size, random_turn, turn_about,
 }
+import ./shapes { box_triangles, box_vertices }
 
 test "a box has its textbook inertia" {
   box = measure([Part { shape: :box(1.0, 2.0, 3.0), density: 2.0, at: vec3(4.0, 5.0, 6.0) }])
@@ -62,6 +63,22 @@ test "cutting a box in two changes nothing" (seed: u32) {
   ]
 
   expect is_same_body(measure(moved(halves, turn, shift)), measure(moved(whole, turn, shift)))
+}
+
+test "a box is the same as a shuffled pile of its cells, as boxes and as meshes" (seed: u32) {
+  var rng = random.new(seed), cells = List<Part>()
+  size = vec3(random_size(edit rng), random_size(edit rng), random_size(edit rng))
+  mesh = Mesh.new(box_vertices(size), box_triangles)
+  for index in 0..60 {
+    place = vec3(F64(index % 3) - 1.0, F64(index / 3 % 4) - 1.5, F64(index / 12) - 2.0)
+    shape: Shape = if rng.below(2) == 0 { :box(size.x, size.y, size.z) } else { :mesh(mesh) }
+    cells.push(Part { shape, density: 2.0, at: place * size })
+  }
+
+  rng.shuffle(edit cells)
+  whole = [Part { shape: :box(3.0 * size.x, 4.0 * size.y, 5.0 * size.z), density: 2.0 }]
+  (turn, shift) = (random_turn(edit rng), random_point(edit rng))
+  expect is_same_body(measure(moved(cells, turn, shift)), measure(moved(whole, turn, shift)), 1e-13)
 }
 
 test "moving an assembly moves its center and turns its inertia" (seed: u32) {

@@ -1,0 +1,23 @@
+import mass { MeshProblem, Problem }
+
+fn about_parts(problem: Problem) -> Text { "{problem}" }
+
+test about_parts {
+  :bad_size(3)             => "part 3 needs sizes that are finite and more than 0"
+  :bad_density(3)          => "part 3 needs a density that's finite and not negative"
+  :bad_placement(3)        => "part 3 needs a finite position, and a turn that's a rotation"
+  :massless_cavity(3)      => "cavity 3 needs the density of the material it's cut from"
+  :no_mass                 => "the assembly has no mass, or its cavities take all of it"
+  :cavity_outside_material => "a cavity takes away material that isn't there"
+  :out_of_range            => "the assembly is too large or too small for 64-bit floats"
+}
+
+fn about_meshes(problem: MeshProblem) -> Text { "{problem}" }
+
+test about_meshes {
+  :bad_vertex(3)   => "vertex 3 isn't finite"
+  :bad_triangle(3) => "triangle 3 names a vertex that doesn't exist"
+  :too_thin        => "the mesh is empty, flat or too thin for 64-bit floats"
+  :inside_out      => "the mesh, or a piece of it, is inside out"
+  :out_of_range    => "the mesh is too large or too small for 64-bit floats"
+}
