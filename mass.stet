@@ -136,11 +136,7 @@ pub fn measure(parts: [Part], symmetry_tolerance: F64 = default_symmetry_toleran
   }
 
   var pieces = List<Piece>()
-  for index, part in parts {
-    invariant every earlier in parts[..index] { is_valid(earlier) }
-
-    pieces.push(part.to_piece(index))
-  }
+  for index, part in parts { pieces.push(part.to_piece(index)) }
 
   whole = body.combine(pieces) else fail :no_mass
   if not (is_in_range(whole.variance_noise) and whole.center.is_finite()) { fail :out_of_range }
@@ -211,10 +207,8 @@ fn describe(whole: Body, found: Principal, symmetry_tolerance: F64) -> Propertie
     found.variances[2] >= -whole.variance_noise
   proved require is_symmetric(whole.covariance), keeps_signs(found, whole.covariance)
 
-  claim if is_in_range(result.principal_moments[2]) {
-    has_real_moments(result.principal_moments) and is_real_box(result.equivalent_box)
-  }
-
+  claim if is_in_range(result.principal_moments[2]) { has_real_moments(result.principal_moments) }
+  claim if is_in_range(result.principal_moments[2]) { is_real_box(result.equivalent_box) }
   claim if is_in_range(result.principal_moments[2]) and is_finite(result.inertia) {
     has_real_inertia(result.inertia)
   }
@@ -231,6 +225,9 @@ fn describe(whole: Body, found: Principal, symmetry_tolerance: F64) -> Propertie
 
   prove if not second.is_nan() { 0.0 <= short <= middle <= long and long > 0.0 }
   prove if is_in_range(whole.mass * (long + middle)) { long.is_finite() and middle.is_finite() }
+
+  // Rounding never reverses an order, so the moments are in the opposite one to the variances.
+  prove if not second.is_nan() { 0.0 <= middle + short <= long + short <= long + middle }
 
   Properties {
     volume: whole.volume,

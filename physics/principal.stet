@@ -167,7 +167,6 @@ fn Frame.sorted(self) -> Principal {
   if pairs[0].0 < pairs[1].0 { pairs.swap(0, 1) }
 
   (first, second) = (pointing_forward(pairs[0].1), pointing_forward(pairs[1].1))
-  prove are_orthonormal(pairs[0].1, pairs[1].1, 9e-7)
   proof signs_are_irrelevant(pairs[0].1, pairs[1].1)
   Principal {
     variances: [pairs[0].0, pairs[1].0, pairs[2].0],

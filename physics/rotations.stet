@@ -43,7 +43,6 @@ proof fn fraction_of(part: F64, largest: F64) {
   claim if part.abs() == largest { (part / largest).abs() == 1.0 }
 
   prove largest / largest == 1.0
-  prove part == largest or part == -largest or part.abs() != largest
   prove (-largest) / largest == -1.0
 }
 

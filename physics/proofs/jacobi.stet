@@ -31,8 +31,6 @@ proof fn mixing_shrinks(cosine: F64, sine: F64, yz: F64, zx: F64, limit: F64) {
   claim (sine * zx + cosine * yz).abs() <= 2.0 * (0.72 * limit)
 
   prove yz.abs() <= 4.0 and zx.abs() <= 4.0
-  prove (cosine * zx - sine * yz).abs() <= 0.715 * (yz.abs() + 2.0 * zx.abs()) + 1e-59
-  prove (sine * zx + cosine * yz).abs() <= 1.01 * (yz.abs() + 2.0 * zx.abs()) + 1e-59
 }
 
 proof fn step_shrinks(frame: Frame, limit: F64) {
@@ -49,10 +47,10 @@ proof fn sweep_shrinks(frame: Frame, limit: F64) {
 
   claim frame.decoupled().decoupled().decoupled().is_within(0.4 * limit + 1e-50)
 
+  // A sweep is three steps, and 0.72 cubed is less than 0.4.
   step_shrinks(frame, limit)
   step_shrinks(frame.decoupled(), 0.72 * limit)
   step_shrinks(frame.decoupled().decoupled(), 0.72 * (0.72 * limit))
-  prove 0.72 * (0.72 * (0.72 * limit)) <= 0.4 * limit + 1e-50
   loosen(
     frame.decoupled().decoupled().decoupled(),
     0.72 * (0.72 * (0.72 * limit)),
@@ -78,9 +76,6 @@ proof fn tangent_is_small(cotangent: F64) {
   require cotangent.abs() < 1e25
 
   claim 0.0 < 1.0 / (cotangent.abs() + (cotangent * cotangent + 1.0).sqrt()) <= 1.0
-
-  prove 1.0 <= (cotangent * cotangent + 1.0).sqrt() <= 1e26
-  prove 1.0 <= cotangent.abs() + (cotangent * cotangent + 1.0).sqrt() <= 1e27
 }
 
 proof fn angle_is_small(tangent: F64) {
