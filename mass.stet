@@ -23,7 +23,8 @@ import ./physics/moments {
   Moments, diagonal_sum, is_finite, is_in_range, is_symmetric, outer_square,
 }
 import ./physics/principal {
-  Principal, is_descending, is_right_handed_frame, keeps_signs, points_forward,
+  Principal, axes_are_units, is_descending, is_unit, is_right_handed_frame, keeps_signs,
+  points_forward,
 }
 import ./physics/rotations { has_direction, has_length_one }
 
@@ -135,6 +136,8 @@ pub fn measure(parts: [Part], symmetry_tolerance: F64 = default_symmetry_toleran
     is_right_handed_frame(axes) and points_forward(axes[0]) and points_forward(axes[1])
   }
 
+  claim if succeeds and result.spin_axes is :only_one(axis) { is_unit(axis) }
+
   var pieces = List<Piece>()
   for index, part in parts { pieces.push(part.to_piece(index)) }
 
@@ -142,6 +145,7 @@ pub fn measure(parts: [Part], symmetry_tolerance: F64 = default_symmetry_toleran
   if not (is_in_range(whole.variance_noise) and whole.center.is_finite()) { fail :out_of_range }
 
   found = principal.of(whole.covariance) else fail :out_of_range
+  proof axes_are_units(found.axes)
   if not could_be_real(whole, found) { fail :cavity_outside_material }
 
   spread = diagonal_sum(whole.covariance)

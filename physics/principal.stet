@@ -27,7 +27,9 @@ pub spec fn is_right_handed_frame(axes: [Vec3; 3]) -> Bool {
   are_orthonormal(axes[0], axes[1], 1e-6) and identical(axes[2], axes[0].cross(axes[1]))
 }
 
-// No component is as far below 0 as the greatest is above it, unless they tie.
+pub spec fn is_unit(axis: Vec3) -> Bool { (axis.dot(axis) - 1.0).abs() <= 1e-5 }
+
+// No component is farther below 0 than the greatest is above it.
 pub spec fn points_forward(axis: Vec3) -> Bool {
   max(axis.x, max(axis.y, axis.z)) >= -min(axis.x, min(axis.y, axis.z))
 }
@@ -104,6 +106,8 @@ pub fn of(covariance: Mat3) -> Principal? {
 
   proof last_limit_is_negligible()
   proof within_is_diagonal(frame, limit_after(max_sweeps))
+
+  // This is proved never to happen. It's here so that a change which stops converging can't pass.
   if not frame.is_diagonal() {
     panic("Jacobi's method converges for every finite symmetric matrix")
   }

@@ -17,6 +17,7 @@ pub spec fn has_length_one(turn: Quat) -> Bool {
   (x * x + y * y + z * z + w * w - 1.0).abs() <= 1e-14
 }
 
+// Returns none if the quaternion is 0 or isn't finite.
 pub fn normalized(turn: Quat) -> Quat? {
   claim (result is not none) == has_direction(turn)
 

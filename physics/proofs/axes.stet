@@ -106,3 +106,21 @@ proof fn signs_are_irrelevant(a: Vec3, b: Vec3) {
   claim are_orthonormal(a, b, 1e-6) and are_orthonormal(a, -b, 1e-6)
   claim are_orthonormal(-a, b, 1e-6) and are_orthonormal(-a, -b, 1e-6)
 }
+
+pub proof fn axes_are_units(axes: [Vec3; 3]) {
+  require is_right_handed_frame(axes)
+
+  claim is_unit(axes[0]) and is_unit(axes[2])
+
+  cross_is_unit(axes[0], axes[1])
+}
+
+proof fn cross_is_unit(a: Vec3, b: Vec3) {
+  require are_orthonormal(a, b, 1e-6)
+
+  claim is_unit(a.cross(b))
+
+  // This is Lagrange's identity.
+  prove (a.cross(b).dot(a.cross(b)) - (a.dot(a) * b.dot(b) - a.dot(b) * a.dot(b))).abs() <= 1e-12
+  prove (a.dot(a) * b.dot(b) - a.dot(b) * a.dot(b) - 1.0).abs() <= 3e-6
+}
