@@ -114,7 +114,7 @@ test "any assembly is either refused or has the numbers of a real body" (seed: u
       rotation.times(relative).times(rotation.transpose()) / relative.z.z,
       inertia / most,
     )
-    expect is_close(body.mass * (size.x * size.x / 12.0) * relative.z.z, most)
+    expect is_close(body.mass * (size.x / 12.0 * size.x) * relative.z.z, most)
   }
 }
 
