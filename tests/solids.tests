@@ -116,6 +116,11 @@ test "a massless part adds only its volume" {
   expect both.mass == alone.mass and both.inertia == alone.inertia
 }
 
+test "a massless part adds only its volume, even if its distance can't be squared" {
+  both = measure([ball, Part { ..ball, density: 0.0, at: vec3(1e160, 0.0, 0.0) }])
+  expect both.volume == 2.0 * measure([ball]).volume and both.inertia == measure([ball]).inertia
+}
+
 test "a bad size is refused, and its part is named" {
   bad = each(0.0, -1.0, F64.nan(), F64.infinity())
   shape = each(
