@@ -1,4 +1,4 @@
-import mass { Mat3, Mesh, Part, Quat, Shape, measure }
+import mass { Mat3, Mesh, Part, Properties, Quat, Shape, measure }
 import math { pi }
 import random
 import vectors { vec3 }
@@ -119,6 +119,25 @@ test "a massless part adds only its volume" {
 test "a massless part adds only its volume, even if its distance can't be squared" {
   both = measure([ball, Part { ..ball, density: 0.0, at: vec3(1e160, 0.0, 0.0) }])
   expect both.volume == 2.0 * measure([ball]).volume and both.inertia == measure([ball]).inertia
+}
+
+test "no massless part changes how a body moves, at any length or distance" (seed: u32) {
+  var rng = random.new(seed)
+  parts = random_assembly(edit rng)
+  (length, distance) =
+    (random_size(edit rng).ldexp(rng.below(1000)), F64(1.0).ldexp(rng.below(1021)))
+  ghost = Part {
+    shape: :box(length, 1.0, 1.0 / length),
+    density: each(0.0, -0.0),
+    at: random_point(edit rng) * distance,
+    turn: random_turn(edit rng),
+  }
+
+  var all = copy parts
+  all.insert(rng.below(parts.size + 1), ghost)
+  (alone, both) = (measure(parts), measure(all))
+  expect is_close(both.volume, alone.volume + 1.0)
+  expect Properties { ..both, volume: alone.volume } == alone
 }
 
 test "a bad size is refused, and its part is named" {
