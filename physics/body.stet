@@ -46,9 +46,12 @@ pub fn combine(pieces: [Piece]) -> Body? {
   mass = total_mass.value()
   if mass <= mass_noise { return none }
 
+  // Massless pieces are left out from here on. Their terms could overflow, and 0 times an infinity
+  // isn't 0.
   heaviest = try pieces.max_by(piece => piece.mass())
   var mean_offset = VectorSum.new()
   for piece in pieces {
+    if piece.density == 0.0 { continue }
     mean_offset.add(piece.offset_from(heaviest) * (piece.mass() / mass))
   }
 
@@ -57,6 +60,7 @@ pub fn combine(pieces: [Piece]) -> Body? {
   // This is the parallel axis theorem, which shifts each piece's spread to the common center.
   var covariance = SymmetricSum.new(), variance_noise = 0.0
   for piece in pieces {
+    if piece.density == 0.0 { continue }
     arm = piece.offset_from(heaviest) - center_offset
     covariance.add((piece.shape.covariance + outer_square(arm)) * (piece.mass() / mass))
     variance_noise += (piece.shape.gross_spread + arm.length_squared())
