@@ -1,9 +1,11 @@
 // Tries assemblies of meshes whose vertices are far from their origin. Every input here is exact,
 // so any lost digit was lost by the package.
 
-import mass { IntegerVertex, Mesh, Part, measure }
+import mass { IntegerVertex, Mesh, Part, Quat, Vec3, measure }
+import random { Rng }
 import vectors { vec3 }
-import ./helpers { diagonal, is_close_matrix, is_same_body, turn_about }
+import ./exact_model { Model, random_placement, random_sizes }
+import ./helpers { diagonal, is_close_matrix, is_same_body, random_turn, turn_about }
 import ./shapes { box_triangles, box_vertices }
 
 fn integer_box(low: IntegerVertex, size: [Int; 3]) -> List<IntegerVertex> {
@@ -44,4 +46,68 @@ test "two far halves of a cube are still a cube when they're turned together" {
   cube = measure(halves)
   expect cube.spin_axes == :undetermined
   expect is_close_matrix(cube.inertia, diagonal(16.0, 16.0, 16.0))
+}
+
+// Each coordinate is less than 2^bits from 0.
+fn random_vertex(edit rng: Rng, bits: Int) -> IntegerVertex {
+  var vertex = [0, 0, 0]
+  for edit coordinate in vertex { coordinate = rng.below(1 << bits) - rng.below(1 << bits) }
+  vertex
+}
+
+fn to_float(vertex: IntegerVertex) -> Vec3 { vec3(F64(vertex[0]), F64(vertex[1]), F64(vertex[2])) }
+
+// Adds a lopsided block within about 100 of `near`. It's a float mesh half the time, if floats can
+// hold its vertices.
+fn add_block(edit model: Model, edit rng: Rng, near: IntegerVertex, like: Part) {
+  shift = random_vertex(edit rng, 6)
+  low = [near[0] + shift[0], near[1] + shift[1], near[2] + shift[2]]
+  var vertices = integer_box(low, [10 + rng.below(30), 10 + rng.below(30), 10 + rng.below(30)])
+  vertices[7][rng.below(3)] += 3
+  if near.all(coordinate => coordinate.abs() < 1 << 52) and rng.below(2) == 0 {
+    model.add_mesh(vertices.map(to_float), box_triangles, like)
+  } else {
+    model.add_integer_mesh(vertices, box_triangles, like)
+  }
+}
+
+test "meshes that are placed together have the right totals at any distance" (seed: u32) {
+  var rng = random.new(seed), model = Model.new()
+  (near, bits) = (random_vertex(edit rng, rng.below(63)), rng.below(200))
+  var placement = random_placement(edit rng)
+  placement.at *= F64(1.0).ldexp(bits)
+  if rng.below(4) == 0 { placement.turn = Quat.identity() }
+  for _ in 0..3 { add_block(edit model, edit rng, near, placement) }
+  model.expect_match(measure(model.parts))
+}
+
+test "meshes from any distance have the right totals when they're brought together" (seed: u32) {
+  var rng = random.new(seed), model = Model.new()
+  model.add_box(random_sizes(edit rng) * 10.0, random_placement(edit rng))
+  for _ in 0..2 {
+    near = random_vertex(edit rng, rng.below(63))
+    var placement = random_placement(edit rng)
+    placement.at -= placement.turn.rotate(to_float(near))
+
+    // The turn's length makes no difference, however large or small it is.
+    length = (1.0 + rng.float()).ldexp(each(0, -900, 900))
+    for edit part in placement.turn.parts { part *= length }
+    add_block(edit model, edit rng, near, placement)
+  }
+
+  model.expect_match(measure(model.parts))
+}
+
+test "a pile of unit cubes keeps its symmetry at any distance, with no tolerance" (seed: u32) {
+  var rng = random.new(seed)
+  [x, y, z] = random_vertex(edit rng, each(rng.below(62), 62))
+  turn = random_turn(edit rng)
+  cells = List.filled_by(8, i => {
+    vertices = integer_box([x + i % 2, y + i / 2 % 2, z + i / 4], [1, 1, 1])
+    Part { shape: :mesh(Mesh.from_integers(vertices, box_triangles)), density: 1.0, turn }
+  })
+
+  expect measure(cells, symmetry_tolerance: 0.0).spin_axes == :undetermined
+  expect measure(cells[..4], symmetry_tolerance: 0.0).spin_axes is :only_one(_)
+  expect measure(cells[..3], symmetry_tolerance: 0.0).spin_axes is :determined(_)
 }
