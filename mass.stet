@@ -304,13 +304,13 @@ fn Part.to_piece(self, index: Int) -> Piece fails Problem {
   // Whoever writes this means "empty", and would otherwise get a body with no hole in it.
   if @is_cavity and @density == 0.0 { fail :massless_cavity(index) }
 
-  turn = rotations.normalized(@turn) else fail :bad_placement(index)
+  unit = rotations.normalized(@turn) else fail :bad_placement(index)
   if not @at.is_finite() { fail :bad_placement(index) }
 
   has_usable_mass = @density == 0.0 or is_in_range(@density * shape.volume)
   if not (is_in_range(shape.volume) and has_usable_mass) { fail :out_of_range }
 
-  Piece { shape: shape.turned(turn), at: @at, density: @density, is_cavity: @is_cavity }
+  Piece { shape: shape.turned(@turn, unit), at: @at, density: @density, is_cavity: @is_cavity }
 }
 
 // Returns none if a size isn't a positive number.

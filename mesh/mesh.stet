@@ -6,6 +6,7 @@ import ./exact { IntegerVertex, determinant_sum }
 import ./edges { Edge, Triangle, are_within, is_closed, lists_unmatched }
 import ./tetrahedra
 import ../physics/moments { Moments, Vec3, diagonal_sum, is_in_range, is_significant, rounding }
+import ../physics/position { Position }
 import ../physics/principal
 
 // A closed mesh that has been checked and summed. It keeps no vertices, so it's cheap to copy and
@@ -96,14 +97,8 @@ pub fn Mesh.from_integers(vertices: [IntegerVertex], triangles: [Triangle]) -> M
 
   // None means that the quotient is too large for a float.
   volume = exact_volume.divide_to_float(Integer.from_int(6)) else fail :out_of_range
-  Mesh {
-    moments: Moments {
-      ..found,
-      volume,
-      anchor: vec3(F64(x), F64(y), F64(z)),
-      offset: found.anchor + found.offset,
-    },
-  }
+  anchor = Position.of_integers([x, y, z]).plus(found.anchor)
+  Mesh { moments: Moments { ..found, volume, anchor } }
 }
 
 pub fn six_times_volume(vertices: [IntegerVertex], triangles: [Triangle]) -> Integer fails Problem {

@@ -5,6 +5,7 @@ import math { ExactSum }
 import vectors { vec3 }
 import ./edges { Triangle, are_within }
 import ../physics/moments { Mat3, Moments, Vec3, diagonal_sum, is_significant, outer_square }
+import ../physics/position { Position }
 import ../physics/sums { SymmetricSum, VectorSum }
 
 // Integrals about the apex: 6 times that of 1, 24 times that of r, and 120 times that of r times r
@@ -27,7 +28,7 @@ pub fn moments_of(vertices: [Vec3], triangles: [Triangle]) -> Moments {
   // digits.
   is_far = found.offset.length_squared() > 16.0 * diagonal_sum(found.covariance)
   if is_far and is_significant(found.volume, found.gross_volume) {
-    moments_about(found.anchor + found.offset, vertices, triangles)
+    moments_about(found.anchor.rounded + found.offset, vertices, triangles)
   } else {
     found
   }
@@ -40,7 +41,7 @@ fn moments_about(apex: Vec3, vertices: [Vec3], triangles: [Triangle]) -> Moments
   offset = total.first / total.volume / 4.0
   Moments {
     volume: total.volume / 6.0,
-    anchor: apex,
+    anchor: Position.of(apex),
     offset,
     covariance: total.second / total.volume / 20.0 - outer_square(offset),
     gross_volume: total.gross_volume / 6.0,

@@ -2,6 +2,7 @@
 
 import math { ExactSum }
 import ./moments { Mat3, Moments, Vec3, is_symmetric, outer_square, rounding }
+import ./position { Position }
 import ./sums { SymmetricSum, VectorSum }
 
 // A shape that has been turned into the assembly's axes, and has its own origin at `at`.
@@ -26,9 +27,14 @@ fn Piece.mass(self) -> F64 { @density * @volume() }
 
 fn Piece.mass_noise(self) -> F64 { rounding * @shape.gross_volume * @density }
 
-// Subtracting the large terms first keeps all the digits of an assembly that sits far away.
+// How far rounding may have moved the anchor. It only matters past about 1e16 times the size.
+fn Piece.anchor_noise(self) -> F64 { rounding * F64.epsilon() * @shape.anchor.rounded.length() }
+
+// The large terms cancel before anything is rounded to a float, which keeps all the digits of an
+// assembly that sits far away.
 fn Piece.offset_from(self, other: Piece) -> Vec3 {
-  (@at - other.at) + (@shape.anchor - other.shape.anchor) + (@shape.offset - other.shape.offset)
+  between_anchors = Position.sum(@at, -other.at).plus(@shape.anchor.minus(other.shape.anchor))
+  between_anchors.rounded + (@shape.offset - other.shape.offset)
 }
 
 // Returns none if the pieces leave no more mass than rounding could explain, and so have no center.
@@ -49,28 +55,33 @@ pub fn combine(pieces: [Piece]) -> Body? {
   // Massless pieces are left out from here on. Their terms could overflow, and 0 times an infinity
   // isn't 0.
   heaviest = try pieces.max_by(piece => piece.mass())
+  offsets = pieces.map(piece => piece.offset_from(heaviest))
   var mean_offset = VectorSum.new()
-  for piece in pieces {
+  for index, piece in pieces {
     if piece.density == 0.0 { continue }
-    mean_offset.add(piece.offset_from(heaviest) * (piece.mass() / mass))
+    mean_offset.add(offsets[index] * (piece.mass() / mass))
   }
 
   center_offset = mean_offset.value()
 
   // This is the parallel axis theorem, which shifts each piece's spread to the common center.
   var covariance = SymmetricSum.new(), variance_noise = 0.0
-  for piece in pieces {
+  for index, piece in pieces {
     if piece.density == 0.0 { continue }
-    arm = piece.offset_from(heaviest) - center_offset
+    arm = offsets[index] - center_offset
     covariance.add((piece.shape.covariance + outer_square(arm)) * (piece.mass() / mass))
     variance_noise += (piece.shape.gross_spread + arm.length_squared())
       * (piece.mass_noise() / mass)
+
+    arm_noise = piece.anchor_noise() + heaviest.anchor_noise()
+    variance_noise += 2.0 * arm.length() * arm_noise * (piece.mass() / mass).abs()
   }
 
+  anchor = Position.of(heaviest.at).plus(heaviest.shape.anchor)
   Body {
     volume: volume.value(),
     mass,
-    center: (heaviest.at + heaviest.shape.anchor) + (heaviest.shape.offset + center_offset),
+    center: anchor.plus(Position.sum(heaviest.shape.offset, center_offset)).rounded,
     covariance: covariance.value(),
     volume_noise,
     variance_noise,

@@ -7,6 +7,7 @@
 import math { pi }
 import vectors { vec3 }
 import extra/space
+import ./position { Position }
 
 pub type Vec3 = vectors.Vec3<F64>
 pub type Mat3 = space.Mat3<F64>
@@ -23,7 +24,7 @@ pub const rounding: F64 = 64.0 * F64.epsilon()
 // if none of their terms had cancelled. Their rounding errors are in proportion to these.
 pub data Moments {
   volume: F64,
-  anchor: Vec3,
+  anchor: Position,
   offset: Vec3,
   covariance: Mat3,
   gross_volume: F64,
@@ -67,7 +68,7 @@ fn centered(volume: F64, variances: Vec3) -> Moments {
   covariance = Mat3.from_scale(variances)
   Moments {
     volume,
-    anchor: Vec3.zero(),
+    anchor: Position.of(Vec3.zero()),
     offset: Vec3.zero(),
     covariance,
     gross_volume: volume,
@@ -75,16 +76,23 @@ fn centered(volume: F64, variances: Vec3) -> Moments {
   }
 }
 
-// Rotates the shape about the origin. The quaternion has to have a length of 1.
-pub fn Moments.turned(self, turn: Quat) -> Moments {
-  rotation = Mat3.from_quat(turn)
+// Rotates the shape about the origin. `unit` is the same turn, with a length of 1.
+pub fn Moments.turned(self, turn: Quat, unit: Quat) -> Moments {
+  rotation = Mat3.from_quat(unit)
   covariance = rotation.times(@covariance).times(rotation.transpose())
 
   // Rounding leaves the product slightly asymmetric.
   symmetric = (covariance + covariance.transpose()) / 2.0
+
+  // The matrix is much faster, and will do if the anchor is within a few sizes of the origin.
+  is_near = @anchor.rounded.length_squared() <= 16.0 * @gross_spread
   Moments {
     ..self,
-    anchor: rotation.apply(@anchor),
+    anchor: if is_near {
+      Position.of(rotation.apply(@anchor.rounded))
+    } else {
+      @anchor.turned(turn)
+    },
     offset: rotation.apply(@offset),
     covariance: symmetric,
   }
