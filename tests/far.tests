@@ -6,7 +6,7 @@ import random { Rng }
 import vectors { vec3 }
 import ./exact_model { Model, random_placement, random_sizes }
 import ./helpers { diagonal, is_close_matrix, is_same_body, random_turn, turn_about }
-import ./shapes { box_triangles, box_vertices }
+import ./shapes { after, box_triangles, box_vertices }
 
 fn integer_box(low: IntegerVertex, size: [Int; 3]) -> List<IntegerVertex> {
   List.filled_by(8, i => [
@@ -110,4 +110,10 @@ test "a pile of unit cubes keeps its symmetry at any distance, with no tolerance
   expect measure(cells, symmetry_tolerance: 0.0).spin_axes == :undetermined
   expect measure(cells[..4], symmetry_tolerance: 0.0).spin_axes is :only_one(_)
   expect measure(cells[..3], symmetry_tolerance: 0.0).spin_axes is :determined(_)
+}
+
+test "a small shell isn't lost when an integer mesh is wider than floats can count" {
+  cubes =
+    integer_box([0, 0, 0], [10, 10, 10]) + integer_box([1 << 60, 1 << 60, 1 << 60], [10, 10, 10])
+  expect Mesh.from_integers(cubes, box_triangles + after(8, box_triangles)) fails :too_thin
 }
