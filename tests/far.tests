@@ -117,3 +117,23 @@ test "a small shell isn't lost when an integer mesh is wider than floats can cou
     integer_box([0, 0, 0], [10, 10, 10]) + integer_box([1 << 60, 1 << 60, 1 << 60], [10, 10, 10])
   expect Mesh.from_integers(cubes, box_triangles + after(8, box_triangles)) fails :too_thin
 }
+
+// Shells that are far apart lose digits, about as many as the distance has more than their sizes.
+// That's the only loss allowed, and it's the only reason for a refusal.
+test "an integer mesh of two shells is right or refused, however wide it is" (seed: u32) {
+  var rng = random.new(seed), model = Model.new()
+  bits = each(1 + rng.below(61), 54 + rng.below(8))
+  sides = List.filled_by(2, _ => 1 + rng.below(1 << rng.below(bits)))
+  var vertices = List<IntegerVertex>()
+  for side in sides {
+    vertices.append(integer_box(random_vertex(edit rng, bits), [side; 3]))
+  }
+
+  loss = F64(1 << bits) / F64(min(sides[0], sides[1]))
+  model.add_integer_mesh(vertices, box_triangles + after(8, box_triangles)) catch problem {
+    expect problem is :too_thin and loss > 1e10
+    return
+  }
+
+  model.expect_match(measure(model.parts), min(1e-12 + 1e-14 * loss, 1e-3))
+}
