@@ -1,7 +1,6 @@
 // Checks a triangle mesh, and reduces it to its moments.
 
 import big { Integer }
-import vectors { vec3 }
 import ./exact { IntegerVertex, determinant_sum }
 import ./edges { Edge, Triangle, are_within, is_closed, lists_unmatched }
 import ./tetrahedra
@@ -58,7 +57,7 @@ pub fn Mesh.new(vertices: [Vec3], triangles: [Triangle]) -> Mesh fails Problem {
   check_closed(triangles, vertices.size)
   if triangles.is_empty() { fail :too_thin }
 
-  found = tetrahedra.moments_of(vertices, triangles)
+  found = tetrahedra.moments_of(vertices, triangles, Position.of)
   check_solid(found)
   Mesh { moments: found }
 }
@@ -87,18 +86,15 @@ pub fn Mesh.from_integers(vertices: [IntegerVertex], triangles: [Triangle]) -> M
   if exact_volume.is_zero() { fail :too_thin }
   if exact_volume.negative { fail :inside_out }
 
-  // Subtract before converting, since a float can't tell neighboring integers apart beyond 2^53.
-  [x, y, z] = vertices[triangles[0][0]]
-  arms = vertices.map(
-    vertex => vec3(F64(i128(vertex[0]) - x), F64(i128(vertex[1]) - y), F64(i128(vertex[2]) - z))
-  )
-  found = tetrahedra.moments_of(arms, triangles)
+  // These differences are exact, so all that's summed is the same wherever the mesh sits.
+  origin = Position.of_integers(vertices[triangles[0][0]])
+  arms = vertices.map(vertex => Position.of_integers(vertex).minus(origin))
+  found = tetrahedra.moments_of(arms, triangles, arm => arm)
   check_solid(found)
 
   // None means that the quotient is too large for a float.
   volume = exact_volume.divide_to_float(Integer.from_int(6)) else fail :out_of_range
-  anchor = Position.of_integers([x, y, z]).plus(found.anchor)
-  Mesh { moments: Moments { ..found, volume, anchor } }
+  Mesh { moments: Moments { ..found, volume, anchor: origin.plus(found.anchor) } }
 }
 
 pub fn six_times_volume(vertices: [IntegerVertex], triangles: [Triangle]) -> Integer fails Problem {

@@ -17,31 +17,43 @@ Integrals is vector
 // This many triangles are added plainly, which is fast, and then their subtotal is added exactly.
 const batch_size = 64
 
+// Vertices are read as Positions, and only the offsets between them are rounded to floats. So a
+// triangle keeps its shape, however far it is from the apex.
+//
 // If the volume is 0 or less, the other moments mean nothing.
-pub fn moments_of(vertices: [Vec3], triangles: [Triangle]) -> Moments {
+pub fn moments_of<V: Plain>(
+  vertices: [V],
+  triangles: [Triangle],
+  locate: fn(V) -> Position,
+) -> Moments {
   proved require not triangles.is_empty(), are_within(triangles, vertices.size)
 
   // An apex on the mesh keeps the terms small, wherever the mesh sits.
-  found = moments_about(vertices[triangles[0][0]], vertices, triangles)
+  found = moments_about(locate(vertices[triangles[0][0]]), vertices, triangles, locate)
 
   // If that was far from the bulk, as the tip of a spike is, shifting to the center has lost
   // digits.
   is_far = found.offset.length_squared() > 16.0 * diagonal_sum(found.covariance)
   if is_far and is_significant(found.volume, found.gross_volume) {
-    moments_about(found.anchor.rounded + found.offset, vertices, triangles)
+    moments_about(found.anchor.plus(Position.of(found.offset)), vertices, triangles, locate)
   } else {
     found
   }
 }
 
-fn moments_about(apex: Vec3, vertices: [Vec3], triangles: [Triangle]) -> Moments {
+fn moments_about<V: Plain>(
+  apex: Position,
+  vertices: [V],
+  triangles: [Triangle],
+  locate: fn(V) -> Position,
+) -> Moments {
   proved require are_within(triangles, vertices.size)
 
-  total = integrate(apex, vertices, triangles)
+  total = integrate(apex, vertices, triangles, locate)
   offset = total.first / total.volume / 4.0
   Moments {
     volume: total.volume / 6.0,
-    anchor: Position.of(apex),
+    anchor: apex,
     offset,
     covariance: total.second / total.volume / 20.0 - outer_square(offset),
     gross_volume: total.gross_volume / 6.0,
@@ -49,7 +61,12 @@ fn moments_about(apex: Vec3, vertices: [Vec3], triangles: [Triangle]) -> Moments
   }
 }
 
-fn integrate(apex: Vec3, vertices: [Vec3], triangles: [Triangle]) -> Integrals {
+fn integrate<V: Plain>(
+  apex: Position,
+  vertices: [V],
+  triangles: [Triangle],
+  locate: fn(V) -> Position,
+) -> Integrals {
   proved require are_within(triangles, vertices.size)
 
   var volume = ExactSum.new(), first = VectorSum.new(), second = SymmetricSum.new()
@@ -64,7 +81,7 @@ fn integrate(apex: Vec3, vertices: [Vec3], triangles: [Triangle]) -> Integrals {
     }
 
     for [a, b, c] in batch {
-      subtotal += tetrahedron(apex, vertices[a], vertices[b], vertices[c])
+      subtotal += tetrahedron(apex, locate(vertices[a]), locate(vertices[b]), locate(vertices[c]))
     }
 
     volume.add(subtotal.volume)
@@ -83,10 +100,10 @@ fn integrate(apex: Vec3, vertices: [Vec3], triangles: [Triangle]) -> Integrals {
   }
 }
 
-inline fn tetrahedron(apex: Vec3, p: Vec3, q: Vec3, r: Vec3) -> Integrals {
+inline fn tetrahedron(apex: Position, p: Position, q: Position, r: Position) -> Integrals {
   (a, b, c) = widest_first(p, q, r)
-  (side, other_side) = (b - a, c - a)
-  (arm_a, arm_b, arm_c) = (a - apex, b - apex, c - apex)
+  (side, other_side) = (b.offset_from(a), c.offset_from(a))
+  (arm_a, arm_b, arm_c) = (a.offset_from(apex), b.offset_from(apex), c.offset_from(apex))
   volume = arm_a.dot(side.cross(other_side))
   gross_volume = arm_a.abs().dot(gross_cross(side.abs(), other_side.abs()))
 
@@ -104,8 +121,10 @@ inline fn tetrahedron(apex: Vec3, p: Vec3, q: Vec3, r: Vec3) -> Integrals {
 // Rotates a triangle to start at its widest corner. The two sides that meet there are the shortest,
 // so their cross product cancels least. At the tip of a long sliver, it would lose most of its
 // digits.
-inline fn widest_first(a: Vec3, b: Vec3, c: Vec3) -> (Vec3, Vec3, Vec3) {
-  (ab, bc, ca) = ((b - a).length_squared(), (c - b).length_squared(), (a - c).length_squared())
+inline fn widest_first(a: Position, b: Position, c: Position) -> (Position, Position, Position) {
+  ab = b.offset_from(a).length_squared()
+  bc = c.offset_from(b).length_squared()
+  ca = a.offset_from(c).length_squared()
   if bc >= max(ab, ca) { (a, b, c) } else if ca >= ab { (b, c, a) } else { (c, a, b) }
 }
 

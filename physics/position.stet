@@ -34,6 +34,11 @@ pub inline fn Position.minus(self, other: Position) -> Position {
   @plus(Position { rounded: -other.rounded, rest: -other.rest })
 }
 
+// Like `minus`, but faster, and only good to a float's digits of the answer.
+pub inline fn Position.offset_from(self, other: Position) -> Vec3 {
+  (@rounded - other.rounded) + (@rest - other.rest)
+}
+
 // Rotates the point about the origin. The turn has to be finite and not 0. It isn't normalized,
 // since that would round it, and so move a far point.
 pub fn Position.turned(self, turn: Quat) -> Position {
