@@ -137,3 +137,19 @@ test "an integer mesh of two shells is right or refused, however wide it is" (se
 
   model.expect_match(measure(model.parts), min(1e-12 + 1e-14 * loss, 1e-3))
 }
+
+// A cube with a side of 1, tilted so that its terms are rounded.
+fn tilted_cube(center: Vec3) -> List<Vec3> {
+  tilt = turn_about(vec3(1.0, 2.0, 3.0), 1.0)
+  box_vertices(vec3(1.0, 1.0, 1.0)).map(vertex => tilt.rotate(vertex) + center)
+}
+
+test "a collapsed triangle that comes first doesn't change a far mesh" {
+  distance = each(1e10, 1e11, 1e13)
+  vertices = tilted_cube(vec3(distance, distance / 3.0, distance / 7.0)) + [Vec3.zero()]
+  padded = Mesh.new(vertices, [[u32(8), 8, 8]] + box_triangles)
+  expect is_same_body(
+    measure([Part { shape: :mesh(padded), density: 1.0 }]),
+    measure([Part { shape: :mesh(Mesh.new(vertices, box_triangles)), density: 1.0 }]),
+  )
+}
