@@ -5,7 +5,7 @@ import mass { IntegerVertex, Mesh, Part, Quat, Vec3, measure }
 import random { Rng }
 import vectors { vec3 }
 import ./exact_model { Model, random_placement, random_sizes }
-import ./helpers { diagonal, is_close_matrix, is_same_body, random_turn, turn_about }
+import ./helpers { diagonal, is_close_matrix, is_same_body, random_point, random_turn, turn_about }
 import ./shapes { after, box_triangles, box_vertices }
 
 fn integer_box(low: IntegerVertex, size: [Int; 3]) -> List<IntegerVertex> {
@@ -152,4 +152,25 @@ test "a collapsed triangle that comes first doesn't change a far mesh" {
     measure([Part { shape: :mesh(padded), density: 1.0 }]),
     measure([Part { shape: :mesh(Mesh.new(vertices, box_triangles)), density: 1.0 }]),
   )
+}
+
+test "collapsed triangles never change a mesh, wherever they are and come in the list" (seed: u32) {
+  var rng = random.new(seed), model = Model.new()
+  var vertices = tilted_cube(random_point(edit rng)), triangles = box_triangles
+  model.add_mesh(vertices, triangles)
+
+  vertices.push(random_point(edit rng) * F64(1.0).ldexp(each(rng.below(60), rng.below(1021))))
+  triangles.extend([[8, 8, 8], [8, 8, 0], [1, 8, 8], [8, 2, 8], [8, 3, 3]])
+  rng.shuffle(edit triangles)
+  model.expect_match(measure([Part { shape: :mesh(Mesh.new(vertices, triangles)), density: 1.0 }]))
+}
+
+test "a mesh that starts at a far speck is as accurate as one that doesn't" (seed: u32) {
+  var rng = random.new(seed), model = Model.new()
+  distance = F64(1.0).ldexp(each(rng.below(38), 37))
+  speck = box_vertices(vec3(1.0, 1.0, 1.0) / distance.powi(2))
+  vertices = speck + tilted_cube(random_point(edit rng) * distance)
+  (first, second) = (box_triangles, after(8, box_triangles))
+  model.add_mesh(vertices, each(first + second, second + first))
+  model.expect_match(measure(model.parts))
 }
