@@ -17,31 +17,43 @@ Integrals is vector
 // This many triangles are added plainly, which is fast, and then their subtotal is added exactly.
 const batch_size = 64
 
+// From n sizes away, the center is found to within about 1e-16 n² sizes. The volume is only
+// significant if n is less than about 1e13, and three steps take that to 1e10, 1e4 and 0.
+const max_retries = 3
+
 // Vertices are read as Positions, and only the offsets between them are rounded to floats. So a
 // triangle keeps its shape, however far it is from the apex.
 //
 // If the volume is 0 or less, the other moments mean nothing.
-pub fn moments_of<V: Plain>(
+pub fn moments_of<V: Equal + Plain>(
   vertices: [V],
   triangles: [Triangle],
   locate: fn(V) -> Position,
 ) -> Moments {
   proved require not triangles.is_empty(), are_within(triangles, vertices.size)
 
-  // An apex on the mesh keeps the terms small, wherever the mesh sits.
-  found = moments_about(locate(vertices[triangles[0][0]]), vertices, triangles, locate)
+  // An apex on the mesh keeps the terms small, wherever the mesh sits. If all the triangles are
+  // collapsed, any apex will find that there's no volume.
+  start =
+    triangles.find_where(([a, b, c]) => not is_collapsed(vertices[a], vertices[b], vertices[c]))
+  apex = locate(vertices[triangles[start else 0][0]])
+  var found = moments_about(apex, vertices, triangles, locate)
 
   // If that was far from the bulk, as the tip of a spike is, shifting to the center has lost
-  // digits.
-  is_far = found.offset.length_squared() > 16.0 * diagonal_sum(found.covariance)
-  if is_far and is_significant(found.volume, found.gross_volume) {
-    moments_about(found.anchor.plus(Position.of(found.offset)), vertices, triangles, locate)
-  } else {
-    found
+  // digits. The center has lost some too, so it can take several tries to get near.
+  for _ in 0..max_retries {
+    is_far = found.offset.length_squared() > 16.0 * diagonal_sum(found.covariance)
+    if not (is_far and is_significant(found.volume, found.gross_volume)) { break }
+    found = moments_about(found.anchor.plus(Position.of(found.offset)), vertices, triangles, locate)
   }
+
+  found
 }
 
-fn moments_about<V: Plain>(
+// Such a triangle adds nothing, however far away it is.
+inline fn is_collapsed<V: Equal + Plain>(a: V, b: V, c: V) -> Bool { a == b or b == c or c == a }
+
+fn moments_about<V: Equal + Plain>(
   apex: Position,
   vertices: [V],
   triangles: [Triangle],
@@ -61,7 +73,7 @@ fn moments_about<V: Plain>(
   }
 }
 
-fn integrate<V: Plain>(
+fn integrate<V: Equal + Plain>(
   apex: Position,
   vertices: [V],
   triangles: [Triangle],
@@ -81,6 +93,7 @@ fn integrate<V: Plain>(
     }
 
     for [a, b, c] in batch {
+      if is_collapsed(vertices[a], vertices[b], vertices[c]) { continue }
       subtotal += tetrahedron(apex, locate(vertices[a]), locate(vertices[b]), locate(vertices[c]))
     }
 
