@@ -17,6 +17,11 @@ Integrals is vector
 // This many triangles are added plainly, which is fast, and then their subtotal is added exactly.
 const batch_size = 64
 
+// An area can underflow, and then lose all its digits however small it is. So for its rounding, it
+// counts as at least this. That's far enough above the smallest normal float to keep the gross
+// totals away from subnormal numbers, which are slow.
+const least_area = 1e-290
+
 // From n sizes away, the center is found to within about 1e-16 n² sizes. The volume is only
 // significant if n is less than about 1e13, and three steps take that to 1e10, 1e4 and 0.
 const max_retries = 3
@@ -119,6 +124,7 @@ inline fn tetrahedron(apex: Position, p: Position, q: Position, r: Position) -> 
   (arm_a, arm_b, arm_c) = (a.offset_from(apex), b.offset_from(apex), c.offset_from(apex))
   volume = arm_a.dot(side.cross(other_side))
   gross_volume = arm_a.abs().dot(gross_cross(side.abs(), other_side.abs()))
+    + arm_a.max_abs_component() * least_area
 
   arms = arm_a + arm_b + arm_c
   squares = outer_square(arm_a) + outer_square(arm_b) + outer_square(arm_c) + outer_square(arms)

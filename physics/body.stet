@@ -1,7 +1,9 @@
 // Adds up the pieces of an assembly.
 
 import math { ExactSum }
-import ./moments { Mat3, Moments, Vec3, is_symmetric, outer_square, rounding }
+import ./moments {
+  Mat3, Moments, Vec3, is_in_range, is_symmetric, map_elements, outer_square, rounding,
+}
 import ./position { Position }
 import ./sums { SymmetricSum, VectorSum }
 
@@ -37,6 +39,13 @@ fn Piece.offset_from(self, other: Piece) -> Vec3 {
   between_anchors.rounded + (@shape.offset - other.shape.offset)
 }
 
+// Returns amount * part / whole. The share comes first so that nothing overflows, unless it's so
+// small that it has underflowed. Such a piece can still have most of the inertia, if it's far away.
+inline fn share_of(amount: F64, part: F64, whole: F64) -> F64 {
+  share = part / whole
+  if is_in_range(share.abs()) { amount * share } else { amount * part / whole }
+}
+
 // Returns none if the pieces leave no more mass than rounding could explain, and so have no center.
 pub fn combine(pieces: [Piece]) -> Body? {
   claim if result is some(whole) { is_symmetric(whole.covariance) }
@@ -69,12 +78,14 @@ pub fn combine(pieces: [Piece]) -> Body? {
   for index, piece in pieces {
     if piece.density == 0.0 { continue }
     arm = offsets[index] - center_offset
-    covariance.add((piece.shape.covariance + outer_square(arm)) * (piece.mass() / mass))
-    variance_noise += (piece.shape.gross_spread + arm.length_squared())
-      * (piece.mass_noise() / mass)
+    spread = piece.shape.covariance + outer_square(arm)
+    covariance.add(map_elements(spread, element => share_of(element, piece.mass(), mass)))
+
+    gross_spread = piece.shape.gross_spread + arm.length_squared()
+    variance_noise += share_of(gross_spread, piece.mass_noise(), mass)
 
     arm_noise = piece.anchor_noise() + heaviest.anchor_noise()
-    variance_noise += 2.0 * arm.length() * arm_noise * (piece.mass() / mass).abs()
+    variance_noise += share_of(2.0 * arm.length() * arm_noise, piece.mass().abs(), mass)
   }
 
   anchor = Position.of(heaviest.at).plus(heaviest.shape.anchor)

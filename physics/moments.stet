@@ -34,7 +34,17 @@ pub data Moments {
 // Whether a total stands well clear of the rounding in the terms that went into it.
 pub fn is_significant(total: F64, gross: F64) -> Bool { total.abs() > 16.0 * rounding * gross }
 
-pub fn of_box(size: Vec3) -> Moments { centered(size.x * size.y * size.z, size * size / 12.0) }
+// Returns a * b * c, with all its digits even if a * b alone would leave the range of floats.
+fn product(a: F64, b: F64, c: F64) -> F64 {
+  if is_in_range(a * b) { return a * b * c }
+
+  ((x, i), (y, j), (z, k)) = (a.frexp(), b.frexp(), c.frexp())
+  (x * y * z).ldexp(i + j + k)
+}
+
+pub fn of_box(size: Vec3) -> Moments {
+  centered(product(size.x, size.y, size.z), size * size / 12.0)
+}
 
 const root_of_12: F64 = F64(12.0).sqrt()
 
@@ -56,7 +66,7 @@ pub fn box_size(variances: Vec3) -> Vec3 {
 
 pub fn of_cylinder(radius: F64, height: F64) -> Moments {
   across = radius * radius / 4.0
-  centered(pi * radius * radius * height, vec3(across, across, height * height / 12.0))
+  centered(product(pi * radius, radius, height), vec3(across, across, height * height / 12.0))
 }
 
 pub fn of_sphere(radius: F64) -> Moments {
@@ -109,6 +119,10 @@ pub fn inertia(mass: F64, covariance: Mat3) -> Mat3 {
 
 // Returns v times v transposed.
 pub fn outer_square(v: Vec3) -> Mat3 { Mat3 { x: v * v.x, y: v * v.y, z: v * v.z } }
+
+pub inline fn map_elements(matrix: Mat3, f: fn(F64) -> F64) -> Mat3 {
+  Mat3 { x: matrix.x.map(f), y: matrix.y.map(f), z: matrix.z.map(f) }
+}
 
 // Returns the sum of the diagonal. For a covariance, that's the mean squared distance from the
 // center.
