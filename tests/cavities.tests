@@ -119,3 +119,18 @@ test "any assembly is either refused or has the numbers of a real body" (seed: u
 }
 
 fn extreme(edit rng: random.Rng) -> F64 { (1.0 + rng.float()).ldexp(rng.below(2100) - 1075) }
+
+// Three cavities, all inside the cube, that leave only a smaller cube at one corner.
+fn whittled(side: F64) -> List<Part> {
+  (rest, edge, middle) = (2.0 - side, side / 2.0 - 1.0, side / 2.0)
+  [
+    cube,
+    Part { ..hole(:box(rest, 2.0, 2.0)), at: vec3(middle, 0.0, 0.0) },
+    Part { ..hole(:box(side, rest, 2.0)), at: vec3(edge, middle, 0.0) },
+    Part { ..hole(:box(side, side, rest)), at: vec3(edge, edge, middle) },
+  ]
+}
+
+test "a corner that's too small to measure isn't blamed only on a stray cavity" {
+  expect measure(whittled(0.004)) fails problem and "{problem}".contains("too little")
+}
