@@ -1,4 +1,4 @@
-import mass { Mat3, Part, Shape, measure }
+import mass { Mat3, Part, Shape, Vec3, measure }
 import math { pi }
 import random
 import vectors { vec3 }
@@ -133,4 +133,19 @@ fn whittled(side: F64) -> List<Part> {
 
 test "a corner that's too small to measure isn't blamed only on a stray cavity" {
   expect measure(whittled(0.004)) fails problem and "{problem}".contains("too little")
+}
+
+test "cavities inside their material leave the right body, or say they left too little" (
+  seed: u32,
+) {
+  var rng = random.new(seed)
+  side = F64(2.0).pow(-20.0 * rng.float())
+  body = measure(moved(whittled(side), random_turn(edit rng), Vec3.zero())) catch problem {
+    expect side < 0.02 and (problem is :no_mass or "{problem}".contains("too little"))
+    return
+  }
+
+  moment = side.powi(5) / 6.0
+  expect is_close_matrix(body.inertia, diagonal(moment, moment, moment), 1e-13 / moment)
+  expect body.spin_axes == :undetermined
 }
