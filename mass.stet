@@ -92,6 +92,8 @@ pub data EquivalentBox { size: Vec3, turn: Quat }
 pub const default_symmetry_tolerance = 1e-6
 
 // Why an assembly was refused. A number is the position of the part at fault, starting from 0.
+// `cavity_outside_material` also covers cavities that leave so little that rounding could explain
+// its volume or its inertia, since the totals can't tell those apart.
 pub type Problem =
   | bad_size(Int)
   | bad_density(Int)
@@ -109,7 +111,8 @@ pub Problem is Shown {
       :bad_placement(index) => "part {index} needs a finite position, and a turn that's a rotation"
       :massless_cavity(index) => "cavity {index} needs the density of the material it's cut from"
       :no_mass => "the assembly has no mass, or its cavities take all of it"
-      :cavity_outside_material => "a cavity takes away material that isn't there"
+      :cavity_outside_material =>
+        "a cavity takes material that isn't there, or leaves too little to measure"
       :out_of_range => "the assembly is too large or too small for 64-bit floats"
     }
   }

@@ -8,7 +8,7 @@ test about_parts {
   :bad_placement(3)        => "part 3 needs a finite position, and a turn that's a rotation"
   :massless_cavity(3)      => "cavity 3 needs the density of the material it's cut from"
   :no_mass                 => "the assembly has no mass, or its cavities take all of it"
-  :cavity_outside_material => "a cavity takes away material that isn't there"
+  :cavity_outside_material => "a cavity takes material that isn't there, or leaves too little to measure"
   :out_of_range            => "the assembly is too large or too small for 64-bit floats"
 }
 
