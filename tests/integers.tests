@@ -51,6 +51,7 @@ test "a sliver that floats can't see still has its exact volume" {
   sliver: List<IntegerVertex> = [[0, 0, 0], [n + 1, n, 0], [n + 2, n + 1, 0], [n, n, 1]]
   expect six_times_volume(sliver, tetrahedron_triangles).to_int() == 1
   expect Mesh.from_integers(sliver, tetrahedron_triangles) fails :too_thin
+  expect Mesh.from_integers(sliver, flipped(tetrahedron_triangles)) fails :inside_out
 }
 
 test "the largest cube doesn't overflow" {

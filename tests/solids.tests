@@ -81,6 +81,18 @@ test "a box is the same as a shuffled pile of its cells, as boxes and as meshes"
   expect is_same_body(measure(moved(cells, turn, shift)), measure(moved(whole, turn, shift)), 1e-13)
 }
 
+test "a hundred thousand cells are as accurate as one block" {
+  cells = List.filled_by(100_000, i => Part {
+    shape: :box(0.1, 0.1, 0.1),
+    density: 2.0,
+    at: vec3(F64(i % 50), F64(i / 50 % 50), F64(i / 2_500)) * 0.1,
+  })
+
+  block = Part { shape: :box(5.0, 5.0, 4.0), density: 2.0, at: vec3(2.45, 2.45, 1.95) }
+  body = measure(cells, symmetry_tolerance: 0.0)
+  expect is_same_body(body, measure([block]), 1e-14) and body.spin_axes is :only_one(_)
+}
+
 test "moving an assembly moves its center and turns its inertia" (seed: u32) {
   var rng = random.new(seed)
   (parts, turn, shift) = (random_assembly(edit rng), random_turn(edit rng), random_point(edit rng))
