@@ -87,13 +87,13 @@ pub type SpinAxes = determined([Vec3; 3]) | only_one(Vec3) | undetermined
 pub data EquivalentBox { size: Vec3, turn: Quat }
 
 // This is loose enough to see the symmetry of a shape whose coordinates were once 32-bit floats,
-// but only if they're at most about five times its thickness. Farther from the origin, rounding
-// bends the shape by more than this. README.md says what to pass then.
+// but only if they're at most about five times its thickness. Rounding bends a shape that's farther
+// from the origin, or more slender, by more than this. README.md says what to pass then.
 pub const default_symmetry_tolerance = 1e-6
 
 // Why an assembly was refused. A number is the position of the part at fault, starting from 0.
 // `cavity_outside_material` also covers cavities that leave so little that rounding could explain
-// its volume or its inertia, since the totals can't tell those apart.
+// the volume or the inertia, since the totals can't tell the two apart.
 pub type Problem =
   | bad_size(Int)
   | bad_density(Int)
