@@ -1,16 +1,7 @@
 # Notes
 
 ## Open questions about the spec
-- **What does a cavity's density mean?** The spec gives every part one. Here it's the density of the
-  material that the cavity is cut from, since the package doesn't intersect shapes to find that out.
-- **What if parts overlap, or a cavity sticks out?** The spec only speaks of sums, so each part counts
-  in full. Such an assembly is refused only if no real body could have its totals, or if rounding could
-  explain them.
-- **Is a mesh that's wound inside out a cavity, or a mistake?** It could be either, so it's refused.
-- **Should symmetry be seen through the rounding in my own coordinates?** They're taken as exact, with a
-  tolerance of one part in a million. So a slender or distant shape from an STL file can be told that
-  its axes are determined, and README.md says what to pass. A looser default, or a Mesh that's told its
-  precision, would stop that, but would hide the axes of a body that's only nearly symmetric.
+None.
 
 ## Rules that must always hold
 1. A mesh with an unmatched edge is never measured. I'm told every such edge, and no other.
@@ -18,10 +9,34 @@
 3. The totals are those of the body that I described, however I cut it into parts and wherever I put it.
 4. The box that I get back tumbles just as my assembly does.
 5. I'm never told that a spin axis is determined when symmetry leaves it free.
-6. I never get numbers that no real body has, such as a NaN or a negative mass. I get a refusal.
+6. With any mix of parts, I never get numbers that no real body has, such as a NaN or a negative mass.
+   I get a refusal.
+7. Grouping parts into subassemblies, however deep and wherever placed, changes the totals by no more
+   than rounding, and never names a spin axis that symmetry leaves free.
+8. Any tensor that I get back is accepted as a data sheet, with its mass, center and volume, and gives
+   those same totals to within rounding.
 
 ## Other rules
-- A solid may have a density of 0, and then adds only its volume. A cavity may not.
+- A cavity's density is that of the material it's cut from. A weighed cavity's mass is what it takes away.
+- Parts that overlap, and cavities that stick out, count in full. Such an assembly is refused only if no
+  real body could have its totals, or if rounding could explain them.
+- A mesh that's inside out is refused.
+- Coordinates are taken as exact, and the default tolerance for symmetry is one part in a million.
+- A weighed shape acts as if its density were its mass over its volume.
+- A part has a density or a mass, and is refused if it's given one that it has no use for.
+- A point mass, a data sheet and a subassembly can't be cavities.
+- Every number has to be finite, and no mass or volume negative. A density or a mass of 0 adds only the
+  part's volume, but is refused for a cavity or a data sheet.
+- A bad mass and a bad data sheet each have their own refusal, which names the part, even if the totals
+  would look real. A data sheet's bad mass counts as a bad mass.
+- A data sheet's principal moment may exceed the sum of the other two by at most 1% of the largest. Half
+  of each such excess is added to each of those two, and the axes are kept. That also mends a moment
+  that's a little below 0.
+- Making a subassembly is refused just when measuring its parts would be, for the same reason. Each use
+  costs the same however many parts it holds. A weighed use scales every mass inside by one factor.
+- The total volume may be 0 only if no part has any.
+- An assembly whose mass is all at one point, with no inertia, has its own refusal. If it's cavities
+  that leave it so, they're blamed instead.
 - An assembly with no mass is refused, since it has no center.
 - Cavities that leave so little that rounding could explain it are refused, even if they're inside their
   material. That's a corner a few thousandths as wide as the cube that it's cut from.
