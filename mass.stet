@@ -48,15 +48,23 @@ pub type Shape = box(F64, F64, F64) | cylinder(F64, F64) | sphere(F64) | mesh(Me
 // The shape is rotated about its origin by `turn`, which is normalized first, and then its origin
 // is moved to `at`. Where parts overlap, each one counts in full.
 //
-// A cavity is subtracted. Its density is that of the material it's cut from, and it should lie
-// inside that material. Make a hole that crosses two materials from two cavities.
+// A solid has a `density`, or if it was weighed, a `mass` in place of that.
+//
+// A cavity is subtracted. Its density is that of the material it's cut from, or its mass is what it
+// takes away. It should lie inside that material. Make a hole that crosses two materials from two
+// cavities.
 pub data Part {
   shape: Shape,
-  density: F64,
+  density: F64 = no_density,
+  mass: F64? = none,
   at: Vec3 = Vec3.zero(),
   turn: Quat = Quat.identity(),
   is_cavity: Bool = false,
 }
+
+// The density of a part that wasn't given one. No material has it, so a solid whose density was
+// forgotten is refused. The field isn't optional, since callers read it as a number.
+pub const no_density: F64 = -F64.infinity()
 
 // `center` is the center of mass. `inertia` is the tensor about that point, in the assembly's axes,
 // so `inertia.apply(angular_velocity)` is the angular momentum.
@@ -97,6 +105,8 @@ pub const default_symmetry_tolerance = 1e-6
 pub type Problem =
   | bad_size(Int)
   | bad_density(Int)
+  | unused_density(Int)
+  | bad_mass(Int)
   | bad_placement(Int)
   | massless_cavity(Int)
   | no_mass
@@ -108,6 +118,9 @@ pub Problem is Shown {
     match self {
       :bad_size(index) => "part {index} needs sizes that are finite and more than 0"
       :bad_density(index) => "part {index} needs a density that's finite and not negative"
+      :unused_density(index) => "part {index} has a mass, so it can't have a density too"
+      :bad_mass(index) =>
+        "part {index} needs a mass that's finite and not negative, and more than 0 for a cavity"
       :bad_placement(index) => "part {index} needs a finite position, and a turn that's a rotation"
       :massless_cavity(index) => "cavity {index} needs the density of the material it's cut from"
       :no_mass => "the assembly has no mass, or its cavities take all of it"
@@ -302,18 +315,35 @@ fn Part.to_piece(self, index: Int) -> Piece fails Problem {
   claim if succeeds { is_valid(self) }
 
   shape = @shape.moments() else fail :bad_size(index)
-  if not (@density == 0.0 or is_positive(@density)) { fail :bad_density(index) }
-
-  // Whoever writes this means "empty", and would otherwise get a body with no hole in it.
-  if @is_cavity and @density == 0.0 { fail :massless_cavity(index) }
+  @check_amount(index)
 
   unit = rotations.normalized(@turn) else fail :bad_placement(index)
   if not @at.is_finite() { fail :bad_placement(index) }
 
-  has_usable_mass = @density == 0.0 or is_in_range(@density * shape.volume)
+  // A weighed shape is made at a density of 1, and then scaled.
+  density = if @mass is none { @density } else { 1.0 }
+  has_usable_mass = density == 0.0 or is_in_range(density * shape.volume)
   if not (is_in_range(shape.volume) and has_usable_mass) { fail :out_of_range }
 
-  Piece { shape: shape.turned(@turn, unit), at: @at, density: @density, is_cavity: @is_cavity }
+  piece = Piece.uniform(shape.turned(@turn, unit), @at, if @is_cavity { -density } else { density })
+  mass = @mass else return piece
+  if not (mass == 0.0 or is_in_range(mass)) { fail :out_of_range }
+
+  piece.weighed(mass)
+}
+
+// Checks that the part says how much matter it has, and in only one way.
+fn Part.check_amount(self, index: Int) fails Problem {
+  if @mass is some(mass) {
+    if not (is_positive(mass) or (mass == 0.0 and not @is_cavity)) { fail :bad_mass(index) }
+    if @density != no_density { fail :unused_density(index) }
+    return
+  }
+
+  if not (@density == 0.0 or is_positive(@density)) { fail :bad_density(index) }
+
+  // Whoever writes this means "empty", and would otherwise get a body with no hole in it.
+  if @is_cavity and @density == 0.0 { fail :massless_cavity(index) }
 }
 
 // Returns none if a size isn't a positive number.

@@ -16,19 +16,39 @@ spec fn has_sizes(shape: Shape) -> Bool {
 
 spec fn has_density(part: Part) -> Bool { 0.0 <= part.density <= F64.max_value() }
 
+spec fn needs_density(part: Part) -> Bool { part.mass is none }
+
+spec fn has_bad_density(part: Part) -> Bool { needs_density(part) and not has_density(part) }
+
+spec fn has_unused_density(part: Part) -> Bool {
+  not needs_density(part) and part.density != no_density
+}
+
+spec fn has_bad_mass(part: Part) -> Bool {
+  mass = part.mass else return false
+  not (0.0 <= mass <= F64.max_value()) or (part.is_cavity and mass == 0.0)
+}
+
 spec fn is_massless_cavity(part: Part) -> Bool { part.is_cavity and part.density == 0.0 }
 
 spec fn is_placed(part: Part) -> Bool { part.at.is_finite() and has_direction(part.turn) }
 
 spec fn is_valid(part: Part) -> Bool {
-  has_sizes(part.shape) and has_density(part) and is_placed(part) and not is_massless_cavity(part)
+  has_sizes(part.shape)
+    and not has_bad_density(part)
+    and not has_unused_density(part)
+    and not has_bad_mass(part)
+    and is_placed(part)
+    and not is_massless_cavity(part)
 }
 
 // A problem that names a part names one that really has that fault.
 spec fn is_true_of(parts: [Part], problem: Problem) -> Bool {
   match problem {
     :bad_size(index) => parts.get(index) is some(part) and not has_sizes(part.shape)
-    :bad_density(index) => parts.get(index) is some(part) and not has_density(part)
+    :bad_density(index) => parts.get(index) is some(part) and has_bad_density(part)
+    :unused_density(index) => parts.get(index) is some(part) and has_unused_density(part)
+    :bad_mass(index) => parts.get(index) is some(part) and has_bad_mass(part)
     :bad_placement(index) => parts.get(index) is some(part) and not is_placed(part)
     :massless_cavity(index) => parts.get(index) is some(part) and is_massless_cavity(part)
     :no_mass | :cavity_outside_material | :out_of_range => true

@@ -7,8 +7,9 @@ import ./moments {
 import ./position { Position }
 import ./sums { SymmetricSum, VectorSum }
 
-// A shape that has been turned into the assembly's axes, and has its own origin at `at`.
-pub data Piece { shape: Moments, at: Vec3, density: F64, is_cavity: Bool }
+// A shape that has been turned into the assembly's axes, and has its own origin at `at`. A cavity's
+// mass is negative. Each noise is how far rounding may have moved that amount.
+pub data Piece { shape: Moments, at: Vec3, mass: F64, mass_noise: F64 }
 
 // The center and the covariance are those of the mass, and not of the volume. Each noise is how far
 // rounding may have moved that total. It's large where cavities nearly cancel the solids.
@@ -21,13 +22,21 @@ pub data Body {
   variance_noise: F64,
 }
 
-fn Piece.volume(self) -> F64 {
-  if @is_cavity { -@shape.volume } else { @shape.volume }
+// A negative density makes a cavity.
+pub inline fn Piece.uniform(shape: Moments, at: Vec3, density: F64) -> Piece {
+  mass_noise = rounding * shape.gross_volume * density.abs()
+  Piece { shape, at, mass: density * shape.volume, mass_noise }
 }
 
-fn Piece.mass(self) -> F64 { @density * @volume() }
+// Scales every mass in the piece by one factor, so that it adds or takes away this much. The factor
+// is never worked out, since it could leave the range of floats.
+pub fn Piece.weighed(self, mass: F64) -> Piece {
+  Piece { ..self, mass: mass.copysign(@mass), mass_noise: @mass_noise / @mass.abs() * mass }
+}
 
-fn Piece.mass_noise(self) -> F64 { rounding * @shape.gross_volume * @density }
+fn Piece.volume(self) -> F64 {
+  if @mass < 0.0 { -@shape.volume } else { @shape.volume }
+}
 
 // How far rounding may have moved the anchor. It only matters past about 1e16 times the size.
 fn Piece.anchor_noise(self) -> F64 { rounding * F64.epsilon() * @shape.anchor.rounded.length() }
@@ -53,9 +62,9 @@ pub fn combine(pieces: [Piece]) -> Body? {
   var volume = ExactSum.new(), total_mass = ExactSum.new(), volume_noise = 0.0, mass_noise = 0.0
   for piece in pieces {
     volume.add(piece.volume())
-    total_mass.add(piece.mass())
+    total_mass.add(piece.mass)
     volume_noise += rounding * piece.shape.gross_volume
-    mass_noise += piece.mass_noise()
+    mass_noise += piece.mass_noise
   }
 
   mass = total_mass.value()
@@ -63,12 +72,12 @@ pub fn combine(pieces: [Piece]) -> Body? {
 
   // Massless pieces are left out from here on. Their terms could overflow, and 0 times an infinity
   // isn't 0.
-  heaviest = try pieces.max_by(piece => piece.mass())
+  heaviest = try pieces.max_by(piece => piece.mass)
   offsets = pieces.map(piece => piece.offset_from(heaviest))
   var mean_offset = VectorSum.new()
   for index, piece in pieces {
-    if piece.density == 0.0 { continue }
-    mean_offset.add(offsets[index] * (piece.mass() / mass))
+    if piece.mass == 0.0 { continue }
+    mean_offset.add(offsets[index] * (piece.mass / mass))
   }
 
   center_offset = mean_offset.value()
@@ -76,16 +85,16 @@ pub fn combine(pieces: [Piece]) -> Body? {
   // This is the parallel axis theorem, which shifts each piece's spread to the common center.
   var covariance = SymmetricSum.new(), variance_noise = 0.0
   for index, piece in pieces {
-    if piece.density == 0.0 { continue }
+    if piece.mass == 0.0 { continue }
     arm = offsets[index] - center_offset
     spread = piece.shape.covariance + outer_square(arm)
-    covariance.add(map_elements(spread, element => share_of(element, piece.mass(), mass)))
+    covariance.add(map_elements(spread, element => share_of(element, piece.mass, mass)))
 
     gross_spread = piece.shape.gross_spread + arm.length_squared()
-    variance_noise += share_of(gross_spread, piece.mass_noise(), mass)
+    variance_noise += share_of(gross_spread, piece.mass_noise, mass)
 
     arm_noise = piece.anchor_noise() + heaviest.anchor_noise()
-    variance_noise += share_of(2.0 * arm.length() * arm_noise, piece.mass().abs(), mass)
+    variance_noise += share_of(2.0 * arm.length() * arm_noise, piece.mass.abs(), mass)
   }
 
   anchor = Position.of(heaviest.at).plus(heaviest.shape.anchor)

@@ -24,6 +24,12 @@ pub fn is_same_body(actual: Properties, expected: Properties, tolerance: F64 = 1
   is_close(actual.volume, expected.volume, tolerance) and moves_like(actual, expected, tolerance)
 }
 
+// Each moment only has to be as accurate as the largest.
+pub fn has_moments(body: Properties, least: F64, middle: F64, most: F64) -> Bool {
+  [x, y, z] = body.principal_moments
+  (vec3(x, y, z) - vec3(least, middle, most)).length() <= 1e-12 * most
+}
+
 pub fn diagonal(x: F64, y: F64, z: F64) -> Mat3 { Mat3.from_scale(vec3(x, y, z)) }
 
 pub fn turn_about(axis: Vec3, angle: F64) -> Quat {

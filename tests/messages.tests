@@ -5,6 +5,8 @@ fn about_parts(problem: Problem) -> Text { "{problem}" }
 test about_parts {
   :bad_size(3)             => "part 3 needs sizes that are finite and more than 0"
   :bad_density(3)          => "part 3 needs a density that's finite and not negative"
+  :unused_density(3)       => "part 3 has a mass, so it can't have a density too"
+  :bad_mass(3)             => "part 3 needs a mass that's finite and not negative, and more than 0 for a cavity"
   :bad_placement(3)        => "part 3 needs a finite position, and a turn that's a rotation"
   :massless_cavity(3)      => "cavity 3 needs the density of the material it's cut from"
   :no_mass                 => "the assembly has no mass, or its cavities take all of it"
