@@ -42,8 +42,10 @@ pub type Edge = edges.Edge
 
 // A box has its full sizes along x, y and z. A cylinder has a radius, and then a full height along
 // z. A sphere has a radius. Those three are centered on their own origin, and a mesh is wherever
-// its vertices put it.
-pub type Shape = box(F64, F64, F64) | cylinder(F64, F64) | sphere(F64) | mesh(Mesh)
+// its vertices put it. Those four are the solids, and only a solid can be a cavity.
+//
+// A point is at its own origin. It has the part's `mass`, and no volume or inertia of its own.
+pub type Shape = box(F64, F64, F64) | cylinder(F64, F64) | sphere(F64) | mesh(Mesh) | point
 
 // The shape is rotated about its origin by `turn`, which is normalized first, and then its origin
 // is moved to `at`. Where parts overlap, each one counts in full.
@@ -108,8 +110,10 @@ pub type Problem =
   | unused_density(Int)
   | bad_mass(Int)
   | bad_placement(Int)
+  | bad_cavity(Int)
   | massless_cavity(Int)
   | no_mass
+  | all_at_one_point
   | cavity_outside_material
   | out_of_range
 
@@ -122,8 +126,10 @@ pub Problem is Shown {
       :bad_mass(index) =>
         "part {index} needs a mass that's finite and not negative, and more than 0 for a cavity"
       :bad_placement(index) => "part {index} needs a finite position, and a turn that's a rotation"
+      :bad_cavity(index) => "part {index} can't be a cavity, since it isn't a solid shape"
       :massless_cavity(index) => "cavity {index} needs the density of the material it's cut from"
       :no_mass => "the assembly has no mass, or its cavities take all of it"
+      :all_at_one_point => "the assembly has all its mass at one point, and so has no inertia"
       :cavity_outside_material =>
         "a cavity takes material that isn't there, or leaves too little to measure"
       :out_of_range => "the assembly is too large or too small for 64-bit floats"
@@ -145,6 +151,10 @@ pub fn measure(parts: [Part], symmetry_tolerance: F64 = default_symmetry_toleran
 
   claim if fails problem { is_true_of(parts, problem) }
   claim if succeeds { has_real_totals(result) }
+  claim if succeeds and result.volume == 0.0 {
+    every part in parts { has_no_volume(part.shape) }
+  }
+
   claim if succeeds { has_real_inertia(result.inertia) }
   claim if succeeds { has_real_moments(result.principal_moments) }
   claim if succeeds { is_real_box(result.equivalent_box) }
@@ -158,14 +168,16 @@ pub fn measure(parts: [Part], symmetry_tolerance: F64 = default_symmetry_toleran
   for index, part in parts { pieces.push(part.to_piece(index)) }
 
   whole = body.combine(pieces) else fail :no_mass
+  if body.is_one_point(pieces) { fail :all_at_one_point }
   if not (is_in_range(whole.variance_noise) and whole.center.is_finite()) { fail :out_of_range }
 
   found = principal.of(whole.covariance) else fail :out_of_range
   proof axes_are_units(found.axes)
   if not could_be_real(whole, found) { fail :cavity_outside_material }
+  check_volume(whole, pieces)
 
   spread = diagonal_sum(whole.covariance)
-  if not [whole.volume, whole.mass, whole.mass * spread].all(is_in_range) { fail :out_of_range }
+  if not [whole.mass, whole.mass * spread].all(is_in_range) { fail :out_of_range }
 
   // Rounding can make a moment a little more than the mass times the spread, so it may still
   // overflow.
@@ -211,12 +223,17 @@ pub fn weld_integers(vertices: [IntegerVertex], triangles: [Triangle]) -> List<T
   welding.by_position(vertices, triangles)
 }
 
-// Real matter fills some volume, and is spread out with no negative variance in any direction.
+// Real matter is spread out with no negative variance in any direction.
 fn could_be_real(whole: Body, found: Principal) -> Bool {
   [long, _, short] = found.variances
-  whole.volume > whole.volume_noise
-    and long > whole.variance_noise
-    and short >= -whole.variance_noise
+  long > whole.variance_noise and short >= -whole.variance_noise
+}
+
+// An assembly needn't have any volume, but cavities can't take all that there is.
+fn check_volume(whole: Body, pieces: [Piece]) fails Problem {
+  if whole.volume == 0.0 and pieces.all(piece => piece.shape.volume == 0.0) { return }
+  if not (whole.volume > whole.volume_noise) { fail :cavity_outside_material }
+  if not is_in_range(whole.volume) { fail :out_of_range }
 }
 
 fn describe(whole: Body, found: Principal, symmetry_tolerance: F64) -> Properties {
@@ -314,22 +331,34 @@ fn is_tie(larger: F64, smaller: F64, tolerance: F64, noise: F64) -> Bool {
 fn Part.to_piece(self, index: Int) -> Piece fails Problem {
   claim if succeeds { is_valid(self) }
 
-  shape = @shape.moments() else fail :bad_size(index)
+  if not @shape.has_positive_sizes() { fail :bad_size(index) }
+  if @is_cavity and not @shape.is_solid() { fail :bad_cavity(index) }
   @check_amount(index)
 
   unit = rotations.normalized(@turn) else fail :bad_placement(index)
   if not @at.is_finite() { fail :bad_placement(index) }
 
-  // A weighed shape is made at a density of 1, and then scaled.
-  density = if @mass is none { @density } else { 1.0 }
-  has_usable_mass = density == 0.0 or is_in_range(density * shape.volume)
-  if not (is_in_range(shape.volume) and has_usable_mass) { fail :out_of_range }
+  piece = match @shape {
+    :box(x, y, z) => @solid_piece(moments.of_box(Vec3 { x, y, z }), unit)
+    :cylinder(radius, height) => @solid_piece(moments.of_cylinder(radius, height), unit)
+    :sphere(radius) => @solid_piece(moments.of_sphere(radius), unit)
+    :mesh(closed) => @solid_piece(mesh.moments_of(closed), unit)
+    :point => Piece.point(@at)
+  }
 
-  piece = Piece.uniform(shape.turned(@turn, unit), @at, if @is_cavity { -density } else { density })
   mass = @mass else return piece
   if not (mass == 0.0 or is_in_range(mass)) { fail :out_of_range }
 
   piece.weighed(mass)
+}
+
+// A weighed solid is given a density of 1 here, and is scaled afterward.
+fn Part.solid_piece(self, shape: Moments, unit: Quat) -> Piece fails Problem {
+  density = if @mass is none { @density } else { 1.0 }
+  has_usable_mass = density == 0.0 or is_in_range(density * shape.volume)
+  if not (is_in_range(shape.volume) and has_usable_mass) { fail :out_of_range }
+
+  Piece.uniform(shape.turned(@turn, unit), @at, if @is_cavity { -density } else { density })
 }
 
 // Checks that the part says how much matter it has, and in only one way.
@@ -340,21 +369,26 @@ fn Part.check_amount(self, index: Int) fails Problem {
     return
   }
 
+  if @shape is :point { fail :bad_mass(index) }
   if not (@density == 0.0 or is_positive(@density)) { fail :bad_density(index) }
 
   // Whoever writes this means "empty", and would otherwise get a body with no hole in it.
   if @is_cavity and @density == 0.0 { fail :massless_cavity(index) }
 }
 
-// Returns none if a size isn't a positive number.
-fn Shape.moments(self) -> Moments? {
+fn Shape.is_solid(self) -> Bool {
   match self {
-    :box(x, y, z) if [x, y, z].all(is_positive) => moments.of_box(Vec3 { x, y, z })
-    :cylinder(radius, height) if [radius, height].all(is_positive) =>
-      moments.of_cylinder(radius, height)
-    :sphere(radius) if is_positive(radius) => moments.of_sphere(radius)
-    :mesh(closed) => mesh.moments_of(closed)
-    :box(_, _, _) | :cylinder(_, _) | :sphere(_) => none
+    :box(_, _, _) | :cylinder(_, _) | :sphere(_) | :mesh(_) => true
+    :point => false
+  }
+}
+
+fn Shape.has_positive_sizes(self) -> Bool {
+  match self {
+    :box(x, y, z) => [x, y, z].all(is_positive)
+    :cylinder(radius, height) => [radius, height].all(is_positive)
+    :sphere(radius) => is_positive(radius)
+    :mesh(_) | :point => true
   }
 }
 

@@ -10,13 +10,17 @@ spec fn has_sizes(shape: Shape) -> Bool {
     :box(x, y, z) => is_length(x) and is_length(y) and is_length(z)
     :cylinder(radius, height) => is_length(radius) and is_length(height)
     :sphere(radius) => is_length(radius)
-    :mesh(_) => true
+    :mesh(_) | :point => true
   }
 }
 
+spec fn has_no_volume(shape: Shape) -> Bool { shape is :point }
+
+spec fn has_surface(shape: Shape) -> Bool { shape is not :point }
+
 spec fn has_density(part: Part) -> Bool { 0.0 <= part.density <= F64.max_value() }
 
-spec fn needs_density(part: Part) -> Bool { part.mass is none }
+spec fn needs_density(part: Part) -> Bool { has_surface(part.shape) and part.mass is none }
 
 spec fn has_bad_density(part: Part) -> Bool { needs_density(part) and not has_density(part) }
 
@@ -25,9 +29,11 @@ spec fn has_unused_density(part: Part) -> Bool {
 }
 
 spec fn has_bad_mass(part: Part) -> Bool {
-  mass = part.mass else return false
+  mass = part.mass else return part.shape is :point
   not (0.0 <= mass <= F64.max_value()) or (part.is_cavity and mass == 0.0)
 }
+
+spec fn is_bad_cavity(part: Part) -> Bool { part.is_cavity and not has_surface(part.shape) }
 
 spec fn is_massless_cavity(part: Part) -> Bool { part.is_cavity and part.density == 0.0 }
 
@@ -39,6 +45,7 @@ spec fn is_valid(part: Part) -> Bool {
     and not has_unused_density(part)
     and not has_bad_mass(part)
     and is_placed(part)
+    and not is_bad_cavity(part)
     and not is_massless_cavity(part)
 }
 
@@ -50,13 +57,14 @@ spec fn is_true_of(parts: [Part], problem: Problem) -> Bool {
     :unused_density(index) => parts.get(index) is some(part) and has_unused_density(part)
     :bad_mass(index) => parts.get(index) is some(part) and has_bad_mass(part)
     :bad_placement(index) => parts.get(index) is some(part) and not is_placed(part)
+    :bad_cavity(index) => parts.get(index) is some(part) and is_bad_cavity(part)
     :massless_cavity(index) => parts.get(index) is some(part) and is_massless_cavity(part)
-    :no_mass | :cavity_outside_material | :out_of_range => true
+    :no_mass | :all_at_one_point | :cavity_outside_material | :out_of_range => true
   }
 }
 
 spec fn has_real_totals(body: Properties) -> Bool {
-  0.0 < body.volume < F64.infinity()
+  0.0 <= body.volume < F64.infinity()
     and 0.0 < body.mass < F64.infinity()
     and body.center.is_finite()
 }

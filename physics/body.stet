@@ -28,6 +28,12 @@ pub inline fn Piece.uniform(shape: Moments, at: Vec3, density: F64) -> Piece {
   Piece { shape, at, mass: density * shape.volume, mass_noise }
 }
 
+// A mass of 1, with no volume and no inertia of its own.
+pub fn Piece.point(at: Vec3) -> Piece {
+  shape = moments.of_covariance(0.0, outer_square(Vec3.zero()))
+  Piece { shape, at, mass: 1.0, mass_noise: rounding }
+}
+
 // Scales every mass in the piece by one factor, so that it adds or takes away this much. The factor
 // is never worked out, since it could leave the range of floats.
 pub fn Piece.weighed(self, mass: F64) -> Piece {
@@ -46,6 +52,17 @@ fn Piece.anchor_noise(self) -> F64 { rounding * F64.epsilon() * @shape.anchor.ro
 fn Piece.offset_from(self, other: Piece) -> Vec3 {
   between_anchors = Position.sum(@at, -other.at).plus(@shape.anchor.minus(other.shape.anchor))
   between_anchors.rounded + (@shape.offset - other.shape.offset)
+}
+
+// Whether the pieces that have mass are all points, and all in one place. Their totals can't say,
+// since a spread of 0 may have underflowed, or been left by cavities.
+pub fn is_one_point(pieces: [Piece]) -> Bool {
+  first = pieces.first_where(piece => piece.mass != 0.0) else return false
+  pieces.all(piece => piece.mass == 0.0 or piece.is_point_at(first))
+}
+
+fn Piece.is_point_at(self, other: Piece) -> Bool {
+  @shape.gross_spread == 0.0 and @offset_from(other) == Vec3.zero()
 }
 
 // Returns amount * part / whole. The share comes first so that nothing overflows, unless it's so

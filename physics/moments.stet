@@ -75,7 +75,11 @@ pub fn of_sphere(radius: F64) -> Moments {
 }
 
 fn centered(volume: F64, variances: Vec3) -> Moments {
-  covariance = Mat3.from_scale(variances)
+  of_covariance(volume, Mat3.from_scale(variances))
+}
+
+// The center is at the origin.
+pub fn of_covariance(volume: F64, covariance: Mat3) -> Moments {
   Moments {
     volume,
     anchor: Position.of(Vec3.zero()),

@@ -70,6 +70,24 @@ pub fn random_assembly(edit rng: Rng) -> List<Part> {
   parts
 }
 
+pub fn random_part(edit rng: Rng) -> Part {
+  solid = random_solid(edit rng)
+  weighed = Part { ..solid, density: mass.no_density, mass: 10.0 * random_size(edit rng) }
+  match rng.below(3) {
+    0 => solid
+    1 => weighed
+    else => Part { ..weighed, shape: :point }
+  }
+}
+
+// At least one part is a solid, so the assembly has inertia about every axis.
+pub fn random_mix(edit rng: Rng) -> List<Part> {
+  var parts: List<Part> = [random_solid(edit rng)]
+  for _ in 0..rng.below(6) { parts.push(random_part(edit rng)) }
+  rng.shuffle(edit parts)
+  parts
+}
+
 // Returns the equivalent box as a part that could stand in for the whole assembly.
 pub fn stand_in(body: Properties) -> Part {
   Vec3 { x, y, z } = body.equivalent_box.size

@@ -8,8 +8,10 @@ test about_parts {
   :unused_density(3)       => "part 3 has a mass, so it can't have a density too"
   :bad_mass(3)             => "part 3 needs a mass that's finite and not negative, and more than 0 for a cavity"
   :bad_placement(3)        => "part 3 needs a finite position, and a turn that's a rotation"
+  :bad_cavity(3)           => "part 3 can't be a cavity, since it isn't a solid shape"
   :massless_cavity(3)      => "cavity 3 needs the density of the material it's cut from"
   :no_mass                 => "the assembly has no mass, or its cavities take all of it"
+  :all_at_one_point        => "the assembly has all its mass at one point, and so has no inertia"
   :cavity_outside_material => "a cavity takes material that isn't there, or leaves too little to measure"
   :out_of_range            => "the assembly is too large or too small for 64-bit floats"
 }

@@ -6,12 +6,13 @@ import math { pi }
 import random
 import vectors { vec3 }
 import ./helpers {
-  is_close, is_close_matrix, moves_like, random_assembly, random_point, random_size, random_turn,
-  stand_in,
+  is_close, is_close_matrix, moves_like, random_assembly, random_mix, random_point, random_size,
+  random_turn, stand_in,
 }
 import ./shapes { torus }
 
-data Point { at: Vec3, volume: F64, density: F64 = 1.0 }
+// A point gets its mass when its part is placed.
+data Point { at: Vec3, volume: F64, mass: F64 = 0.0 }
 
 // The eight points (±x, ±y, ±z), which share a volume equally.
 fn eight_points(x: F64, y: F64, z: F64, volume: F64) -> List<Point> {
@@ -32,6 +33,7 @@ fn solid_points(shape: mass.Shape) -> List<Point> {
       eight_points(reach, reach, reach, pi * (2.0 * r).powi(3) / 6.0)
     }
     :mesh(_) => panic("a Mesh keeps no vertices")
+    :point => [Point { at: Vec3.zero(), volume: 0.0 }]
   }
 }
 
@@ -50,10 +52,12 @@ fn mesh_points(vertices: [Vec3], triangles: [Triangle]) -> List<Point> {
 
 fn placed(points: [Point], part: Part) -> List<Point> {
   sign = if part.is_cavity { -1.0 } else { 1.0 }
+  volume = points.sum(point => point.volume)
+  total = part.mass else (part.density * volume)
   points.map(point => Point {
     at: part.at + part.turn.rotate(point.at),
     volume: sign * point.volume,
-    density: part.density,
+    mass: if part.shape is :point { total } else { sign * total * point.volume / volume },
   })
 }
 
@@ -61,8 +65,8 @@ fn expect_same(parts: [Part], points: [Point]) {
   var volume = 0.0, total = 0.0, center = Vec3.zero()
   for point in points {
     volume += point.volume
-    total += point.volume * point.density
-    center += point.at * point.volume * point.density
+    total += point.mass
+    center += point.at * point.mass
   }
 
   center /= total
@@ -70,7 +74,7 @@ fn expect_same(parts: [Part], points: [Point]) {
   // Each column of the tensor is the angular momentum of a unit spin about that axis.
   var inertia = Mat3.identity() * 0.0
   for point in points {
-    (r, weight) = (point.at - center, point.volume * point.density)
+    (r, weight) = (point.at - center, point.mass)
     inertia.x += r.cross(vec3(1.0, 0.0, 0.0).cross(r)) * weight
     inertia.y += r.cross(vec3(0.0, 1.0, 0.0).cross(r)) * weight
     inertia.z += r.cross(vec3(0.0, 0.0, 1.0).cross(r)) * weight
@@ -117,4 +121,10 @@ test "solids, a lumpy mesh and a cavity agree with point masses" (seed: u32) {
   points.append(placed(mesh_points(vertices, triangles), ring))
 
   expect_same(parts, points)
+}
+
+test "any mix of the kinds of part agrees with point masses" (seed: u32) {
+  var rng = random.new(seed)
+  parts = random_mix(edit rng)
+  expect_same(parts, parts.flat_map(part => placed(solid_points(part.shape), part)))
 }
