@@ -20,13 +20,14 @@ import ./mesh/mesh
 import ./mesh/weld as welding { is_weld }
 import ./physics/body { Body, Piece }
 import ./physics/moments {
-  Moments, diagonal_sum, is_finite, is_in_range, is_symmetric, outer_square,
+  Moments, diagonal_sum, is_finite, is_in_range, is_symmetric, outer_square, rounding,
 }
 import ./physics/principal {
   Principal, axes_are_units, is_descending, is_unit, is_right_handed_frame, keeps_signs,
   points_forward,
 }
 import ./physics/rotations { has_direction, has_length_one }
+import ./physics/sheets { has_real_numbers }
 
 pub type Vec3 = moments.Vec3
 pub type Mat3 = moments.Mat3
@@ -40,12 +41,23 @@ pub type Triangle = edges.Triangle
 pub type IntegerVertex = exact.IntegerVertex
 pub type Edge = edges.Edge
 
+// A bought-in part's mass, center, inertia and volume. Check the signs of `xy`, `xz` and `yz`,
+// since many sheets use the opposite ones.
+pub type DataSheet = sheets.DataSheet
+
 // A box has its full sizes along x, y and z. A cylinder has a radius, and then a full height along
 // z. A sphere has a radius. Those three are centered on their own origin, and a mesh is wherever
 // its vertices put it. Those four are the solids, and only a solid can be a cavity.
 //
-// A point is at its own origin. It has the part's `mass`, and no volume or inertia of its own.
-pub type Shape = box(F64, F64, F64) | cylinder(F64, F64) | sphere(F64) | mesh(Mesh) | point
+// A point is at its own origin. It has the part's `mass`, and no volume or inertia of its own. A
+// data sheet has its own mass, so its part has neither a `mass` nor a `density`.
+pub type Shape =
+  | box(F64, F64, F64)
+  | cylinder(F64, F64)
+  | sphere(F64)
+  | mesh(Mesh)
+  | point
+  | data_sheet(DataSheet)
 
 // The shape is rotated about its origin by `turn`, which is normalized first, and then its origin
 // is moved to `at`. Where parts overlap, each one counts in full.
@@ -109,6 +121,7 @@ pub type Problem =
   | bad_density(Int)
   | unused_density(Int)
   | bad_mass(Int)
+  | bad_data_sheet(Int)
   | bad_placement(Int)
   | bad_cavity(Int)
   | massless_cavity(Int)
@@ -124,7 +137,8 @@ pub Problem is Shown {
       :bad_density(index) => "part {index} needs a density that's finite and not negative"
       :unused_density(index) => "part {index} has a mass, so it can't have a density too"
       :bad_mass(index) =>
-        "part {index} needs a mass that's finite and not negative, and more than 0 for a cavity"
+        "part {index} needs one finite mass, not negative, and not 0 for a cavity or a data sheet"
+      :bad_data_sheet(index) => "part {index} has a data sheet that no real body could have"
       :bad_placement(index) => "part {index} needs a finite position, and a turn that's a rotation"
       :bad_cavity(index) => "part {index} can't be a cavity, since it isn't a solid shape"
       :massless_cavity(index) => "cavity {index} needs the density of the material it's cut from"
@@ -169,6 +183,7 @@ pub fn measure(parts: [Part], symmetry_tolerance: F64 = default_symmetry_toleran
 
   whole = body.combine(pieces) else fail :no_mass
   if body.is_one_point(pieces) { fail :all_at_one_point }
+  if whole.is_misplaced { fail :out_of_range }
   if not (is_in_range(whole.variance_noise) and whole.center.is_finite()) { fail :out_of_range }
 
   found = principal.of(whole.covariance) else fail :out_of_range
@@ -176,8 +191,11 @@ pub fn measure(parts: [Part], symmetry_tolerance: F64 = default_symmetry_toleran
   if not could_be_real(whole, found) { fail :cavity_outside_material }
   check_volume(whole, pieces)
 
+  // The last of these is the noise that the totals would have if they came back as a data sheet.
   spread = diagonal_sum(whole.covariance)
-  if not [whole.mass, whole.mass * spread].all(is_in_range) { fail :out_of_range }
+  if not [whole.mass, whole.mass * spread, rounding * spread].all(is_in_range) {
+    fail :out_of_range
+  }
 
   // Rounding can make a moment a little more than the mass times the spread, so it may still
   // overflow.
@@ -344,6 +362,7 @@ fn Part.to_piece(self, index: Int) -> Piece fails Problem {
     :sphere(radius) => @solid_piece(moments.of_sphere(radius), unit)
     :mesh(closed) => @solid_piece(mesh.moments_of(closed), unit)
     :point => Piece.point(@at)
+    :data_sheet(sheet) => sheet_piece(sheet, index).moved(@turn, unit, @at)
   }
 
   mass = @mass else return piece
@@ -361,25 +380,40 @@ fn Part.solid_piece(self, shape: Moments, unit: Quat) -> Piece fails Problem {
   Piece.uniform(shape.turned(@turn, unit), @at, if @is_cavity { -density } else { density })
 }
 
+fn sheet_piece(sheet: DataSheet, index: Int) -> Piece fails Problem {
+  sheets.to_piece(sheet) catch problem {
+    match problem {
+      :unreal => fail :bad_data_sheet(index)
+      :out_of_range => fail :out_of_range
+    }
+  }
+}
+
 // Checks that the part says how much matter it has, and in only one way.
 fn Part.check_amount(self, index: Int) fails Problem {
-  if @mass is some(mass) {
-    if not (is_positive(mass) or (mass == 0.0 and not @is_cavity)) { fail :bad_mass(index) }
+  if not @has_good_mass() { fail :bad_mass(index) }
+  if @mass is not none or not @shape.is_solid() {
     if @density != no_density { fail :unused_density(index) }
     return
   }
 
-  if @shape is :point { fail :bad_mass(index) }
   if not (@density == 0.0 or is_positive(@density)) { fail :bad_density(index) }
 
   // Whoever writes this means "empty", and would otherwise get a body with no hole in it.
   if @is_cavity and @density == 0.0 { fail :massless_cavity(index) }
 }
 
+fn Part.has_good_mass(self) -> Bool {
+  if @shape is :data_sheet(sheet) { return is_positive(sheet.mass) and @mass is none }
+
+  mass = @mass else return @shape is not :point
+  is_positive(mass) or (mass == 0.0 and not @is_cavity)
+}
+
 fn Shape.is_solid(self) -> Bool {
   match self {
     :box(_, _, _) | :cylinder(_, _) | :sphere(_) | :mesh(_) => true
-    :point => false
+    :point | :data_sheet(_) => false
   }
 }
 
@@ -388,7 +422,7 @@ fn Shape.has_positive_sizes(self) -> Bool {
     :box(x, y, z) => [x, y, z].all(is_positive)
     :cylinder(radius, height) => [radius, height].all(is_positive)
     :sphere(radius) => is_positive(radius)
-    :mesh(_) | :point => true
+    :mesh(_) | :point | :data_sheet(_) => true
   }
 }
 

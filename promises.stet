@@ -10,13 +10,17 @@ spec fn has_sizes(shape: Shape) -> Bool {
     :box(x, y, z) => is_length(x) and is_length(y) and is_length(z)
     :cylinder(radius, height) => is_length(radius) and is_length(height)
     :sphere(radius) => is_length(radius)
-    :mesh(_) | :point => true
+    :mesh(_) | :point | :data_sheet(_) => true
   }
 }
 
-spec fn has_no_volume(shape: Shape) -> Bool { shape is :point }
+spec fn has_no_volume(shape: Shape) -> Bool {
+  shape is :point or (shape is :data_sheet(sheet) and sheet.volume == 0.0)
+}
 
-spec fn has_surface(shape: Shape) -> Bool { shape is not :point }
+spec fn has_surface(shape: Shape) -> Bool {
+  shape is :box(_, _, _) | :cylinder(_, _) | :sphere(_) | :mesh(_)
+}
 
 spec fn has_density(part: Part) -> Bool { 0.0 <= part.density <= F64.max_value() }
 
@@ -29,8 +33,16 @@ spec fn has_unused_density(part: Part) -> Bool {
 }
 
 spec fn has_bad_mass(part: Part) -> Bool {
+  if part.shape is :data_sheet(sheet) {
+    return not (0.0 < sheet.mass <= F64.max_value()) or part.mass is not none
+  }
+
   mass = part.mass else return part.shape is :point
   not (0.0 <= mass <= F64.max_value()) or (part.is_cavity and mass == 0.0)
+}
+
+spec fn has_unreal_sheet(part: Part) -> Bool {
+  part.shape is :data_sheet(sheet) and not has_real_numbers(sheet)
 }
 
 spec fn is_bad_cavity(part: Part) -> Bool { part.is_cavity and not has_surface(part.shape) }
@@ -45,17 +57,20 @@ spec fn is_valid(part: Part) -> Bool {
     and not has_unused_density(part)
     and not has_bad_mass(part)
     and is_placed(part)
+    and not has_unreal_sheet(part)
     and not is_bad_cavity(part)
     and not is_massless_cavity(part)
 }
 
-// A problem that names a part names one that really has that fault.
+// A problem that names a part names one that really has that fault. For a bad data sheet, this only
+// says that the part has a data sheet.
 spec fn is_true_of(parts: [Part], problem: Problem) -> Bool {
   match problem {
     :bad_size(index) => parts.get(index) is some(part) and not has_sizes(part.shape)
     :bad_density(index) => parts.get(index) is some(part) and has_bad_density(part)
     :unused_density(index) => parts.get(index) is some(part) and has_unused_density(part)
     :bad_mass(index) => parts.get(index) is some(part) and has_bad_mass(part)
+    :bad_data_sheet(index) => parts.get(index) is some(part) and part.shape is :data_sheet(_)
     :bad_placement(index) => parts.get(index) is some(part) and not is_placed(part)
     :bad_cavity(index) => parts.get(index) is some(part) and is_bad_cavity(part)
     :massless_cavity(index) => parts.get(index) is some(part) and is_massless_cavity(part)

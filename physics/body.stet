@@ -2,17 +2,20 @@
 
 import math { ExactSum }
 import ./moments {
-  Mat3, Moments, Vec3, is_in_range, is_symmetric, map_elements, outer_square, rounding,
+  Mat3, Moments, Quat, Vec3, is_in_range, is_symmetric, map_elements, outer_square, rounding,
 }
 import ./position { Position }
 import ./sums { SymmetricSum, VectorSum }
 
 // A shape that has been turned into the assembly's axes, and has its own origin at `at`. A cavity's
 // mass is negative. Each noise is how far rounding may have moved that amount.
-pub data Piece { shape: Moments, at: Vec3, mass: F64, mass_noise: F64 }
+pub data Piece { shape: Moments, at: Vec3, mass: F64, mass_noise: F64, center_noise: F64 = 0.0 }
 
 // The center and the covariance are those of the mass, and not of the volume. Each noise is how far
 // rounding may have moved that total. It's large where cavities nearly cancel the solids.
+//
+// `is_misplaced` means that rounding in the pieces' positions may have cost the covariance more
+// than half of its digits.
 pub data Body {
   volume: F64,
   mass: F64,
@@ -20,6 +23,7 @@ pub data Body {
   covariance: Mat3,
   volume_noise: F64,
   variance_noise: F64,
+  is_misplaced: Bool,
 }
 
 // A negative density makes a cavity.
@@ -28,10 +32,31 @@ pub inline fn Piece.uniform(shape: Moments, at: Vec3, density: F64) -> Piece {
   Piece { shape, at, mass: density * shape.volume, mass_noise }
 }
 
+pub fn Piece.with_mass(shape: Moments, at: Vec3, mass: F64) -> Piece {
+  Piece { shape, at, mass, mass_noise: rounding * mass }
+}
+
 // A mass of 1, with no volume and no inertia of its own.
 pub fn Piece.point(at: Vec3) -> Piece {
-  shape = moments.of_covariance(0.0, outer_square(Vec3.zero()))
-  Piece { shape, at, mass: 1.0, mass_noise: rounding }
+  Piece.with_mass(moments.of_covariance(0.0, outer_square(Vec3.zero())), at, 1.0)
+}
+
+// Rotates the piece about the assembly's origin, and then shifts it. `unit` is the same turn, with
+// a length of 1. The digits that don't fit in the new `at` go into the anchor.
+pub fn Piece.moved(self, turn: Quat, unit: Quat, shift: Vec3) -> Piece {
+  turned = @shape.turned(turn, unit)
+  (at, rest) = Position.of(@at).turned(turn).split_sum(shift)
+
+  // A turn of 0 degrees rounds nothing, however far away the piece is.
+  [x, y, z, _] = turn.parts
+  lever = if x == 0.0 and y == 0.0 and z == 0.0 { Vec3.zero() } else { @at }
+  noise = position_noise(lever) + position_noise(rest.rounded) + @anchor_noise()
+  Piece {
+    ..self,
+    shape: Moments { ..turned, anchor: turned.anchor.plus(rest) },
+    at,
+    center_noise: @center_noise + noise,
+  }
 }
 
 // Scales every mass in the piece by one factor, so that it adds or takes away this much. The factor
@@ -44,8 +69,10 @@ fn Piece.volume(self) -> F64 {
   if @mass < 0.0 { -@shape.volume } else { @shape.volume }
 }
 
-// How far rounding may have moved the anchor. It only matters past about 1e16 times the size.
-fn Piece.anchor_noise(self) -> F64 { rounding * F64.epsilon() * @shape.anchor.rounded.length() }
+// How far rounding may have moved a Position. It only matters past about 1e16 times a piece's size.
+fn position_noise(near: Vec3) -> F64 { rounding * F64.epsilon() * near.length() }
+
+fn Piece.anchor_noise(self) -> F64 { position_noise(@shape.anchor.rounded) }
 
 // The large terms cancel before anything is rounded to a float, which keeps all the digits of an
 // assembly that sits far away.
@@ -54,15 +81,16 @@ fn Piece.offset_from(self, other: Piece) -> Vec3 {
   between_anchors.rounded + (@shape.offset - other.shape.offset)
 }
 
-// Whether the pieces that have mass are all points, and all in one place. Their totals can't say,
-// since a spread of 0 may have underflowed, or been left by cavities.
+// Whether the pieces that have mass are all points, and in one place to within rounding. Their
+// totals can't say, since a spread of 0 may have underflowed, or been left by cavities.
 pub fn is_one_point(pieces: [Piece]) -> Bool {
   first = pieces.first_where(piece => piece.mass != 0.0) else return false
   pieces.all(piece => piece.mass == 0.0 or piece.is_point_at(first))
 }
 
 fn Piece.is_point_at(self, other: Piece) -> Bool {
-  @shape.gross_spread == 0.0 and @offset_from(other) == Vec3.zero()
+  (gap, noise) = (@offset_from(other).abs(), @center_noise + other.center_noise)
+  @shape.gross_spread == 0.0 and gap.x + gap.y + gap.z <= noise
 }
 
 // Returns amount * part / whole. The share comes first so that nothing overflows, unless it's so
@@ -100,7 +128,8 @@ pub fn combine(pieces: [Piece]) -> Body? {
   center_offset = mean_offset.value()
 
   // This is the parallel axis theorem, which shifts each piece's spread to the common center.
-  var covariance = SymmetricSum.new(), variance_noise = 0.0
+  var covariance = SymmetricSum.new()
+  var variance_noise = 0.0, spread_noise = 0.0, placement_noise = 0.0
   for index, piece in pieces {
     if piece.mass == 0.0 { continue }
     arm = offsets[index] - center_offset
@@ -108,10 +137,16 @@ pub fn combine(pieces: [Piece]) -> Body? {
     covariance.add(map_elements(spread, element => share_of(element, piece.mass, mass)))
 
     gross_spread = piece.shape.gross_spread + arm.length_squared()
-    variance_noise += share_of(gross_spread, piece.mass_noise, mass)
+    own_noise = share_of(gross_spread, piece.mass_noise, mass)
+    spread_noise += own_noise
+    variance_noise += own_noise
 
     arm_noise = piece.anchor_noise() + heaviest.anchor_noise()
     variance_noise += share_of(2.0 * arm.length() * arm_noise, piece.mass.abs(), mass)
+
+    // A piece that's out of place takes the center with it, by its share of the mass.
+    reach = arm.length() + (1.0 - piece.mass / mass).abs() * piece.center_noise
+    placement_noise += share_of(2.0 * reach * piece.center_noise, piece.mass.abs(), mass)
   }
 
   anchor = Position.of(heaviest.at).plus(heaviest.shape.anchor)
@@ -121,6 +156,7 @@ pub fn combine(pieces: [Piece]) -> Body? {
     center: anchor.plus(Position.sum(heaviest.shape.offset, center_offset)).rounded,
     covariance: covariance.value(),
     volume_noise,
-    variance_noise,
+    variance_noise: variance_noise + placement_noise,
+    is_misplaced: placement_noise > 1e8 * spread_noise,
   }
 }

@@ -95,8 +95,10 @@ pub fn Moments.turned(self, turn: Quat, unit: Quat) -> Moments {
   rotation = Mat3.from_quat(unit)
   covariance = rotation.times(@covariance).times(rotation.transpose())
 
-  // Rounding leaves the product slightly asymmetric.
-  symmetric = (covariance + covariance.transpose()) / 2.0
+  // Rounding leaves the product slightly asymmetric. Halving first would cost a subnormal number a
+  // bit, so that's only done if the sum overflows.
+  var symmetric = (covariance + covariance.transpose()) / 2.0
+  if not is_finite(symmetric) { symmetric = covariance / 2.0 + covariance.transpose() / 2.0 }
 
   // The matrix is much faster, and will do if the anchor is within a few sizes of the origin.
   is_near = @anchor.rounded.length_squared() <= 16.0 * @gross_spread

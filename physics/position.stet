@@ -34,6 +34,12 @@ pub inline fn Position.minus(self, other: Position) -> Position {
   @plus(Position { rounded: -other.rounded, rest: -other.rest })
 }
 
+// Returns exactly the sum with `shift`, as its leading digits and all that those leave out.
+pub fn Position.split_sum(self, shift: Vec3) -> (Vec3, Position) {
+  leading = Position.sum(shift, @rounded)
+  (leading.rounded, Position.sum(leading.rest, @rest))
+}
+
 // Like `minus`, but faster, and only good to a float's digits of the answer.
 pub inline fn Position.offset_from(self, other: Position) -> Vec3 {
   (@rounded - other.rounded) + (@rest - other.rest)

@@ -1,4 +1,4 @@
-import mass { Mat3, Part, Properties, Quat, Vec3 }
+import mass { DataSheet, Mat3, Part, Properties, Quat, Vec3 }
 import random { Rng }
 import vectors { vec3 }
 
@@ -70,12 +70,29 @@ pub fn random_assembly(edit rng: Rng) -> List<Part> {
   parts
 }
 
+// Any two of the diagonal's entries are so much more than the third that there's nothing to mend.
+fn random_sheet(edit rng: Rng) -> DataSheet {
+  (on, off) = (random_point(edit rng) + 40.0, random_point(edit rng))
+  DataSheet {
+    mass: 10.0 * random_size(edit rng),
+    center: random_point(edit rng),
+    xx: on.x,
+    yy: on.y,
+    zz: on.z,
+    xy: off.x,
+    xz: off.y,
+    yz: off.z,
+    volume: F64(rng.below(3)),
+  }
+}
+
 pub fn random_part(edit rng: Rng) -> Part {
   solid = random_solid(edit rng)
   weighed = Part { ..solid, density: mass.no_density, mass: 10.0 * random_size(edit rng) }
-  match rng.below(3) {
+  match rng.below(4) {
     0 => solid
     1 => weighed
+    2 => Part { ..weighed, shape: :data_sheet(random_sheet(edit rng)), mass: none }
     else => Part { ..weighed, shape: :point }
   }
 }
@@ -93,6 +110,23 @@ pub fn stand_in(body: Properties) -> Part {
   Vec3 { x, y, z } = body.equivalent_box.size
   density = body.mass / (x * y * z)
   Part { shape: :box(x, y, z), density, at: body.center, turn: body.equivalent_box.turn }
+}
+
+pub fn as_sheet(body: Properties) -> Part {
+  Properties { mass: weight, center, volume, inertia: Mat3 { x, y, z }, .. } = body
+  sheet = DataSheet {
+    mass: weight,
+    center,
+    xx: x.x,
+    yy: y.y,
+    zz: z.z,
+    xy: x.y,
+    xz: x.z,
+    yz: y.z,
+    volume,
+  }
+
+  Part { shape: :data_sheet(sheet) }
 }
 
 pub fn is_along(axis: Vec3, direction: Vec3) -> Bool {

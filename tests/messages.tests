@@ -6,7 +6,8 @@ test about_parts {
   :bad_size(3)             => "part 3 needs sizes that are finite and more than 0"
   :bad_density(3)          => "part 3 needs a density that's finite and not negative"
   :unused_density(3)       => "part 3 has a mass, so it can't have a density too"
-  :bad_mass(3)             => "part 3 needs a mass that's finite and not negative, and more than 0 for a cavity"
+  :bad_mass(3)             => "part 3 needs one finite mass, not negative, and not 0 for a cavity or a data sheet"
+  :bad_data_sheet(3)       => "part 3 has a data sheet that no real body could have"
   :bad_placement(3)        => "part 3 needs a finite position, and a turn that's a rotation"
   :bad_cavity(3)           => "part 3 can't be a cavity, since it isn't a solid shape"
   :massless_cavity(3)      => "cavity 3 needs the density of the material it's cut from"

@@ -1,7 +1,7 @@
 // Compares the package with a slow model that shares none of its formulas. The model replaces each
 // solid by a few point masses, by a quadrature rule that's exact for polynomials of degree 2.
 
-import mass { Mat3, Mesh, Part, Triangle, Vec3, measure }
+import mass { DataSheet, Mat3, Mesh, Part, Triangle, Vec3, measure }
 import math { pi }
 import random
 import vectors { vec3 }
@@ -34,7 +34,21 @@ fn solid_points(shape: mass.Shape) -> List<Point> {
     }
     :mesh(_) => panic("a Mesh keeps no vertices")
     :point => [Point { at: Vec3.zero(), volume: 0.0 }]
+    :data_sheet(sheet) => sheet_points(sheet)
   }
+}
+
+// The corners of a sheared box, whose sides come from Cholesky's method.
+fn sheet_points(sheet: DataSheet) -> List<Point> {
+  DataSheet { xx, yy, zz, xy, xz, yz, .. } = sheet
+  half = (xx + yy + zz) / 2.0
+  x = vec3(half - xx, -xy, -xz) / (half - xx).sqrt()
+  rest = vec3(-xy, half - yy, -yz) - x * x.y
+  y = rest / rest.y.sqrt()
+  z = vec3(0.0, 0.0, (half - zz - x.z * x.z - y.z * y.z).sqrt())
+  sides = Mat3 { x, y, z } / sheet.mass.sqrt()
+  eight_points(1.0, 1.0, 1.0, sheet.volume)
+    .map(point => Point { ..point, at: sheet.center + sides.apply(point.at) })
 }
 
 fn mesh_points(vertices: [Vec3], triangles: [Triangle]) -> List<Point> {
@@ -53,11 +67,12 @@ fn mesh_points(vertices: [Vec3], triangles: [Triangle]) -> List<Point> {
 fn placed(points: [Point], part: Part) -> List<Point> {
   sign = if part.is_cavity { -1.0 } else { 1.0 }
   volume = points.sum(point => point.volume)
-  total = part.mass else (part.density * volume)
+  given = if part.shape is :data_sheet(sheet) { some(sheet.mass) } else { part.mass }
+  total = given else (part.density * volume)
   points.map(point => Point {
     at: part.at + part.turn.rotate(point.at),
     volume: sign * point.volume,
-    mass: if part.shape is :point { total } else { sign * total * point.volume / volume },
+    mass: sign * total * if volume == 0.0 { 1.0 / F64(points.size) } else { point.volume / volume },
   })
 }
 
