@@ -1,5 +1,5 @@
-// Computes the volume, center of mass, inertia and spin axes of an assembly of solids and
-// closed meshes.
+// Computes the volume, center of mass, inertia and spin axes of an assembly of solids, closed
+// meshes, point masses, bought-in parts and subassemblies.
 //
 //     head = mass.Part { shape: :box(0.12, 0.04, 0.04), density: 7850.0, at: vec3(0.0, 0.0, 0.17) }
 //     handle = mass.Part { shape: :cylinder(0.015, 0.3), density: 700.0 }
@@ -45,12 +45,18 @@ pub type Edge = edges.Edge
 // since many sheets use the opposite ones.
 pub type DataSheet = sheets.DataSheet
 
+// Parts that have been checked and summed by `Subassembly.new(parts)`. It keeps only their totals,
+// so it's cheap to copy, and each use costs the same however many parts it holds.
+pub type Subassembly { piece: Piece }
+
 // A box has its full sizes along x, y and z. A cylinder has a radius, and then a full height along
 // z. A sphere has a radius. Those three are centered on their own origin, and a mesh is wherever
 // its vertices put it. Those four are the solids, and only a solid can be a cavity.
 //
 // A point is at its own origin. It has the part's `mass`, and no volume or inertia of its own. A
-// data sheet has its own mass, so its part has neither a `mass` nor a `density`.
+// data sheet has its own mass, so its part has neither a `mass` nor a `density`. A subassembly's
+// origin is the one that its parts were placed from. If its part has a `mass`, every mass inside is
+// scaled by one factor to make that the total.
 pub type Shape =
   | box(F64, F64, F64)
   | cylinder(F64, F64)
@@ -58,6 +64,7 @@ pub type Shape =
   | mesh(Mesh)
   | point
   | data_sheet(DataSheet)
+  | subassembly(Subassembly)
 
 // The shape is rotated about its origin by `turn`, which is normalized first, and then its origin
 // is moved to `at`. Where parts overlap, each one counts in full.
@@ -178,33 +185,12 @@ pub fn measure(parts: [Part], symmetry_tolerance: F64 = default_symmetry_toleran
 
   claim if succeeds and result.spin_axes is :only_one(axis) { is_unit(axis) }
 
-  var pieces = List<Piece>()
-  for index, part in parts { pieces.push(part.to_piece(index)) }
+  assemble(parts, symmetry_tolerance).properties
+}
 
-  whole = body.combine(pieces) else fail :no_mass
-  if body.is_one_point(pieces) { fail :all_at_one_point }
-  if whole.is_misplaced { fail :out_of_range }
-  if not (is_in_range(whole.variance_noise) and whole.center.is_finite()) { fail :out_of_range }
-
-  found = principal.of(whole.covariance) else fail :out_of_range
-  proof axes_are_units(found.axes)
-  if not could_be_real(whole, found) { fail :cavity_outside_material }
-  check_volume(whole, pieces)
-
-  // The last of these is the noise that the totals would have if they came back as a data sheet.
-  spread = diagonal_sum(whole.covariance)
-  if not [whole.mass, whole.mass * spread, rounding * spread].all(is_in_range) {
-    fail :out_of_range
-  }
-
-  // Rounding can make a moment a little more than the mass times the spread, so it may still
-  // overflow.
-  properties = describe(whole, found, symmetry_tolerance)
-  if not (is_in_range(properties.principal_moments[2]) and is_finite(properties.inertia)) {
-    fail :out_of_range
-  }
-
-  properties
+// Fails just when `measure(parts)` would, with the same problem.
+pub fn Subassembly.new(parts: [Part]) -> Subassembly fails Problem {
+  Subassembly { piece: assemble(parts, default_symmetry_tolerance).piece }
 }
 
 // Returns exactly six times the volume of a closed mesh, which is a whole number if the vertices
@@ -239,6 +225,40 @@ pub fn weld_integers(vertices: [IntegerVertex], triangles: [Triangle]) -> List<T
   claim if succeeds { is_weld(result, vertices, triangles) }
 
   welding.by_position(vertices, triangles)
+}
+
+data Assembly { properties: Properties, piece: Piece }
+
+fn assemble(parts: [Part], symmetry_tolerance: F64) -> Assembly fails Problem {
+  proved require 0.0 <= symmetry_tolerance < 1.0
+
+  var pieces = List<Piece>()
+  for index, part in parts { pieces.push(part.to_piece(index)) }
+
+  whole = body.combine(pieces) else fail :no_mass
+  if body.is_one_point(pieces) { fail :all_at_one_point }
+  if whole.is_misplaced { fail :out_of_range }
+  if not (is_in_range(whole.variance_noise) and whole.center.is_finite()) { fail :out_of_range }
+
+  found = principal.of(whole.covariance) else fail :out_of_range
+  proof axes_are_units(found.axes)
+  if not could_be_real(whole, found) { fail :cavity_outside_material }
+  check_volume(whole, pieces)
+
+  // The last of these is the noise that the totals would have if they came back as a data sheet.
+  spread = diagonal_sum(whole.covariance)
+  if not [whole.mass, whole.mass * spread, rounding * spread].all(is_in_range) {
+    fail :out_of_range
+  }
+
+  // Rounding can make a moment a little more than the mass times the spread, so it may still
+  // overflow.
+  properties = describe(whole, found, symmetry_tolerance)
+  if not (is_in_range(properties.principal_moments[2]) and is_finite(properties.inertia)) {
+    fail :out_of_range
+  }
+
+  Assembly { properties, piece: whole.as_piece }
 }
 
 // Real matter is spread out with no negative variance in any direction.
@@ -363,6 +383,7 @@ fn Part.to_piece(self, index: Int) -> Piece fails Problem {
     :mesh(closed) => @solid_piece(mesh.moments_of(closed), unit)
     :point => Piece.point(@at)
     :data_sheet(sheet) => sheet_piece(sheet, index).moved(@turn, unit, @at)
+    :subassembly(group) => group.piece.moved(@turn, unit, @at)
   }
 
   mass = @mass else return piece
@@ -413,7 +434,7 @@ fn Part.has_good_mass(self) -> Bool {
 fn Shape.is_solid(self) -> Bool {
   match self {
     :box(_, _, _) | :cylinder(_, _) | :sphere(_) | :mesh(_) => true
-    :point | :data_sheet(_) => false
+    :point | :data_sheet(_) | :subassembly(_) => false
   }
 }
 
@@ -422,7 +443,7 @@ fn Shape.has_positive_sizes(self) -> Bool {
     :box(x, y, z) => [x, y, z].all(is_positive)
     :cylinder(radius, height) => [radius, height].all(is_positive)
     :sphere(radius) => is_positive(radius)
-    :mesh(_) | :point | :data_sheet(_) => true
+    :mesh(_) | :point | :data_sheet(_) | :subassembly(_) => true
   }
 }
 

@@ -10,12 +10,17 @@ spec fn has_sizes(shape: Shape) -> Bool {
     :box(x, y, z) => is_length(x) and is_length(y) and is_length(z)
     :cylinder(radius, height) => is_length(radius) and is_length(height)
     :sphere(radius) => is_length(radius)
-    :mesh(_) | :point | :data_sheet(_) => true
+    :mesh(_) | :point | :data_sheet(_) | :subassembly(_) => true
   }
 }
 
 spec fn has_no_volume(shape: Shape) -> Bool {
-  shape is :point or (shape is :data_sheet(sheet) and sheet.volume == 0.0)
+  match shape {
+    :box(_, _, _) | :cylinder(_, _) | :sphere(_) | :mesh(_) => false
+    :point => true
+    :data_sheet(sheet) => sheet.volume == 0.0
+    :subassembly(group) => group.piece.shape.volume == 0.0
+  }
 }
 
 spec fn has_surface(shape: Shape) -> Bool {

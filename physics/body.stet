@@ -8,14 +8,23 @@ import ./position { Position }
 import ./sums { SymmetricSum, VectorSum }
 
 // A shape that has been turned into the assembly's axes, and has its own origin at `at`. A cavity's
-// mass is negative. Each noise is how far rounding may have moved that amount.
-pub data Piece { shape: Moments, at: Vec3, mass: F64, mass_noise: F64, center_noise: F64 = 0.0 }
+// mass is negative. Each noise is how far rounding may have moved that amount. `variance_noise` is
+// only what the piece has on top of the noise that follows from `mass_noise` and its gross spread.
+pub data Piece {
+  shape: Moments,
+  at: Vec3,
+  mass: F64,
+  volume_noise: F64,
+  mass_noise: F64,
+  center_noise: F64 = 0.0,
+  variance_noise: F64 = 0.0,
+}
 
 // The center and the covariance are those of the mass, and not of the volume. Each noise is how far
 // rounding may have moved that total. It's large where cavities nearly cancel the solids.
 //
 // `is_misplaced` means that rounding in the pieces' positions may have cost the covariance more
-// than half of its digits.
+// than half of its digits. `as_piece` is the whole body, as one piece of a larger assembly.
 pub data Body {
   volume: F64,
   mass: F64,
@@ -24,16 +33,18 @@ pub data Body {
   volume_noise: F64,
   variance_noise: F64,
   is_misplaced: Bool,
+  as_piece: Piece,
 }
 
 // A negative density makes a cavity.
 pub inline fn Piece.uniform(shape: Moments, at: Vec3, density: F64) -> Piece {
-  mass_noise = rounding * shape.gross_volume * density.abs()
-  Piece { shape, at, mass: density * shape.volume, mass_noise }
+  volume_noise = rounding * shape.gross_volume
+  mass_noise = volume_noise * density.abs()
+  Piece { shape, at, mass: density * shape.volume, volume_noise, mass_noise }
 }
 
 pub fn Piece.with_mass(shape: Moments, at: Vec3, mass: F64) -> Piece {
-  Piece { shape, at, mass, mass_noise: rounding * mass }
+  Piece { shape, at, mass, volume_noise: rounding * shape.volume, mass_noise: rounding * mass }
 }
 
 // A mass of 1, with no volume and no inertia of its own.
@@ -108,7 +119,7 @@ pub fn combine(pieces: [Piece]) -> Body? {
   for piece in pieces {
     volume.add(piece.volume())
     total_mass.add(piece.mass)
-    volume_noise += rounding * piece.shape.gross_volume
+    volume_noise += piece.volume_noise
     mass_noise += piece.mass_noise
   }
 
@@ -128,35 +139,66 @@ pub fn combine(pieces: [Piece]) -> Body? {
   center_offset = mean_offset.value()
 
   // This is the parallel axis theorem, which shifts each piece's spread to the common center.
-  var covariance = SymmetricSum.new()
-  var variance_noise = 0.0, spread_noise = 0.0, placement_noise = 0.0
+  var covariance = SymmetricSum.new(), noise = Noise {}
   for index, piece in pieces {
     if piece.mass == 0.0 { continue }
     arm = offsets[index] - center_offset
     spread = piece.shape.covariance + outer_square(arm)
     covariance.add(map_elements(spread, element => share_of(element, piece.mass, mass)))
-
-    gross_spread = piece.shape.gross_spread + arm.length_squared()
-    own_noise = share_of(gross_spread, piece.mass_noise, mass)
-    spread_noise += own_noise
-    variance_noise += own_noise
-
-    arm_noise = piece.anchor_noise() + heaviest.anchor_noise()
-    variance_noise += share_of(2.0 * arm.length() * arm_noise, piece.mass.abs(), mass)
-
-    // A piece that's out of place takes the center with it, by its share of the mass.
-    reach = arm.length() + (1.0 - piece.mass / mass).abs() * piece.center_noise
-    placement_noise += share_of(2.0 * reach * piece.center_noise, piece.mass.abs(), mass)
+    noise.add(piece, arm, offsets[index], heaviest, mass)
   }
 
-  anchor = Position.of(heaviest.at).plus(heaviest.shape.anchor)
-  Body {
-    volume: volume.value(),
+  shape = moments.of_covariance(volume.value(), covariance.value())
+  to_center = Position.sum(heaviest.shape.offset, center_offset)
+  (at, rest) = heaviest.shape.anchor.split_sum(heaviest.at)
+
+  // A use of the whole has all of this noise, and adds that of one more piece. It mustn't multiply
+  // it, or the noise would grow exponentially with the depth.
+  gross_spread = (noise.spread + rounding * shape.gross_spread) / (mass_noise / mass + rounding)
+  as_piece = Piece {
+    shape: Moments { ..shape, anchor: rest.plus(to_center), gross_spread },
+    at,
     mass,
-    center: anchor.plus(Position.sum(heaviest.shape.offset, center_offset)).rounded,
-    covariance: covariance.value(),
-    volume_noise,
-    variance_noise: variance_noise + placement_noise,
-    is_misplaced: placement_noise > 1e8 * spread_noise,
+    volume_noise: volume_noise + rounding * shape.volume,
+    mass_noise: mass_noise + rounding * mass,
+    center_noise: noise.center,
+    variance_noise: noise.variance - noise.spread,
   }
+
+  Body {
+    volume: shape.volume,
+    mass,
+    center: Position.of(heaviest.at).plus(heaviest.shape.anchor).plus(to_center).rounded,
+    covariance: shape.covariance,
+    volume_noise,
+    variance_noise: noise.variance,
+    is_misplaced: noise.placement > 1e8 * noise.spread,
+    as_piece,
+  }
+}
+
+// How far rounding may have moved a body's center and its variances. `spread` is the part of
+// `variance` that's in proportion to the pieces' `mass_noise`, and `placement` is the part that's
+// from their `center_noise`.
+type Noise { center: F64 = 0.0, variance: F64 = 0.0, spread: F64 = 0.0, placement: F64 = 0.0 }
+
+// `arm` runs to the piece from the center, and `offset` from the heaviest piece. `mass` is the
+// body's.
+inline fn Noise.add(edit self, piece: Piece, arm: Vec3, offset: Vec3, heaviest: Piece, mass: F64) {
+  (distance, weight) = (arm.length(), piece.mass.abs())
+  spread = share_of(piece.shape.gross_spread + arm.length_squared(), piece.mass_noise, mass)
+  @spread += spread
+  @variance += spread
+
+  arm_noise = piece.anchor_noise() + heaviest.anchor_noise()
+  @variance += share_of(2.0 * distance * arm_noise + piece.variance_noise, weight, mass)
+
+  // A piece that's out of place takes the center with it, by its share of the mass.
+  reach = distance + (1.0 - piece.mass / mass).abs() * piece.center_noise
+  placement = share_of(2.0 * reach * piece.center_noise, weight, mass)
+  @placement += placement
+  @variance += placement
+
+  offset_noise = piece.center_noise + piece.anchor_noise() + rounding * offset.max_abs_component()
+  @center += share_of(offset_noise, weight, mass) + share_of(distance, piece.mass_noise, mass)
 }

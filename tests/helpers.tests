@@ -1,4 +1,4 @@
-import mass { DataSheet, Mat3, Part, Properties, Quat, Vec3 }
+import mass { DataSheet, Mat3, Part, Properties, Quat, Subassembly, Vec3 }
 import random { Rng }
 import vectors { vec3 }
 
@@ -39,6 +39,10 @@ pub fn turn_about(axis: Vec3, angle: F64) -> Quat {
 // Rotates a whole assembly about the origin, and then shifts it.
 pub fn moved(parts: [Part], turn: Quat, shift: Vec3) -> List<Part> {
   parts.map(part => Part { ..part, at: turn.rotate(part.at) + shift, turn: turn.times(part.turn) })
+}
+
+pub fn group(parts: [Part], turn: Quat = Quat.identity(), at: Vec3 = Vec3.zero()) -> Part {
+  Part { shape: :subassembly(Subassembly.new(parts)), turn, at }
 }
 
 pub fn random_size(edit rng: Rng) -> F64 { 0.1 + 3.0 * rng.float() }

@@ -6,8 +6,8 @@ import math { pi }
 import random
 import vectors { vec3 }
 import ./helpers {
-  is_close, is_close_matrix, moves_like, random_assembly, random_mix, random_point, random_size,
-  random_turn, stand_in,
+  group, is_close, is_close_matrix, moves_like, random_assembly, random_mix, random_point,
+  random_size, random_turn, stand_in,
 }
 import ./shapes { torus }
 
@@ -33,6 +33,7 @@ fn solid_points(shape: mass.Shape) -> List<Point> {
       eight_points(reach, reach, reach, pi * (2.0 * r).powi(3) / 6.0)
     }
     :mesh(_) => panic("a Mesh keeps no vertices")
+    :subassembly(_) => panic("a Subassembly keeps no parts")
     :point => [Point { at: Vec3.zero(), volume: 0.0 }]
     :data_sheet(sheet) => sheet_points(sheet)
   }
@@ -142,4 +143,30 @@ test "any mix of the kinds of part agrees with point masses" (seed: u32) {
   var rng = random.new(seed)
   parts = random_mix(edit rng)
   expect_same(parts, parts.flat_map(part => placed(solid_points(part.shape), part)))
+}
+
+// Returns a subassembly's points, as one use of it has them.
+fn used(points: [Point], use: Part) -> List<Point> {
+  factor = if use.mass is some(weight) { weight / points.sum(point => point.mass) } else { 1.0 }
+  points.map(point => Point {
+    ..point,
+    at: use.at + use.turn.rotate(point.at),
+    mass: factor * point.mass,
+  })
+}
+
+test "nested subassemblies, weighed or not, agree with point masses" (seed: u32) {
+  var rng = random.new(seed), parts = List<Part>(), points = List<Point>()
+  for _ in 0..3 {
+    for part in random_mix(edit rng) {
+      parts.push(part)
+      points.append(placed(solid_points(part.shape), part))
+    }
+
+    plain = group(parts, random_turn(edit rng), random_point(edit rng))
+    weighed = Part { ..plain, mass: 50.0 * random_size(edit rng), turn: random_turn(edit rng) }
+    parts = [weighed, plain]
+    points = used(points, weighed) + used(points, plain)
+    expect_same(parts, points)
+  }
 }
