@@ -5,7 +5,10 @@ import mass { IntegerVertex, Mesh, Part, Quat, Vec3, measure }
 import random { Rng }
 import vectors { vec3 }
 import ./exact_model { Model, random_placement, random_sizes }
-import ./helpers { diagonal, is_close_matrix, is_same_body, random_point, random_turn, turn_about }
+import ./helpers {
+  diagonal, group, has_moments, is_close_matrix, is_same_body, random_point, random_turn, regrouped,
+  turn_about,
+}
 import ./shapes { after, box_triangles, box_vertices }
 
 fn integer_box(low: IntegerVertex, size: [Int; 3]) -> List<IntegerVertex> {
@@ -173,4 +176,76 @@ test "a mesh that starts at a far speck is as accurate as one that doesn't" (see
   (first, second) = (box_triangles, after(8, box_triangles))
   model.add_mesh(vertices, each(first + second, second + first))
   model.expect_match(measure(model.parts))
+}
+
+test "far integer meshes stay side by side in subassemblies of their own" {
+  cubes = [1 << 60, (1 << 60) + 2].map(x => {
+    cube = Mesh.from_integers(integer_box([x, 0, 0], [2, 2, 2]), box_triangles)
+    Part { shape: :mesh(cube), density: 1.0 }
+  })
+
+  body = measure(each(cubes, cubes.map(cube => group([cube]))))
+  expect body.mass == 16.0 and has_moments(body, 32.0 / 3.0, 80.0 / 3.0, 80.0 / 3.0)
+  expect body.spin_axes == :only_one(vec3(1.0, 0.0, 0.0))
+}
+
+test "grouping loses no digits of far meshes that are placed at any distance" (seed: u32) {
+  var rng = random.new(seed), model = Model.new()
+  near = random_vertex(edit rng, rng.below(63))
+  var placement = random_placement(edit rng)
+  placement.at *= F64(1.0).ldexp(rng.below(200))
+  for _ in 0..3 { add_block(edit model, edit rng, near, placement) }
+  model.expect_match(measure(regrouped(model.parts, edit rng)))
+}
+
+test "far meshes lose no digits when it's their subassemblies that are placed" (seed: u32) {
+  var rng = random.new(seed), model = Model.new()
+  near = random_vertex(edit rng, rng.below(63))
+  var placement = random_placement(edit rng)
+  placement.at *= F64(1.0).ldexp(rng.below(200))
+  for _ in 0..3 { add_block(edit model, edit rng, near, placement) }
+  placed = model.parts.map(part => {
+    group([Part { shape: part.shape, density: part.density }], part.turn, part.at)
+  })
+
+  model.expect_match(measure(regrouped(placed, edit rng)))
+}
+
+test "far unit cubes keep their symmetry in subassemblies, with no tolerance" (seed: u32) {
+  var rng = random.new(seed)
+  [x, y, z] = random_vertex(edit rng, each(rng.below(62), 62))
+  var cells = List.filled_by(8, i => {
+    vertices = integer_box([x + i % 2, y + i / 2 % 2, z + i / 4], [1, 1, 1])
+    Part { shape: :mesh(Mesh.from_integers(vertices, box_triangles)), density: 1.0 }
+  })
+
+  // Each level takes the cubes back toward the origin, so their rounding has to be remembered.
+  for _ in 0..3 {
+    turn = random_turn(edit rng)
+    at = -turn.rotate(measure(cells).center)
+    cells = cells.map(cell => group([cell], turn, at))
+    expect measure(regrouped(cells, edit rng), 0.0).spin_axes == :undetermined
+    expect measure(regrouped(cells[..4], edit rng), 0.0).spin_axes is :only_one(_)
+    expect measure(regrouped(cells[..3], edit rng), 0.0).spin_axes is :determined(_)
+  }
+}
+
+test "halves of a cube are right or refused, however far they are from their uses' origins" (
+  seed: u32,
+) {
+  var rng = random.new(seed)
+  distance = (1.0 + rng.float()).ldexp(each(rng.below(1000), 60 + rng.below(50)))
+  turn = each(Quat.identity(), random_turn(edit rng))
+  halves = [0.0, 1.0].map(x => {
+    group([Part { shape: :box(1.0, 2.0, 2.0), density: 3.0, at: vec3(x, distance, 0.0) }], turn)
+  })
+
+  cube = measure(halves, symmetry_tolerance: 0.0) catch problem {
+    expect problem is :out_of_range and distance > 1e23 and turn != Quat.identity()
+    return
+  }
+
+  tolerance = if turn == Quat.identity() { 1e-14 } else { min(1e-14 + 1e-31 * distance, 1e-7) }
+  expect is_close_matrix(cube.inertia, diagonal(16.0, 16.0, 16.0), tolerance)
+  expect cube.spin_axes == :undetermined
 }

@@ -109,6 +109,21 @@ pub fn random_mix(edit rng: Rng) -> List<Part> {
   parts
 }
 
+// Returns the same body, with runs of its parts put into subassemblies, up to eight deep. A run
+// that can't be measured by itself is left as it is.
+pub fn regrouped(parts: [Part], edit rng: Rng) -> List<Part> {
+  var grouped = copy parts
+  for _ in 0..=rng.below(8) {
+    start = rng.below(grouped.size)
+    end = start + 1 + rng.below(grouped.size - start)
+    use = group(grouped[start..end]) catch _ { continue }
+    grouped.remove_range(start, end)
+    grouped.insert(start, use)
+  }
+
+  grouped
+}
+
 // Returns the equivalent box as a part that could stand in for the whole assembly.
 pub fn stand_in(body: Properties) -> Part {
   Vec3 { x, y, z } = body.equivalent_box.size
