@@ -190,7 +190,7 @@ pub fn measure(parts: [Part], symmetry_tolerance: F64 = default_symmetry_toleran
 
 // Fails just when `measure(parts)` would, with the same problem.
 pub fn Subassembly.new(parts: [Part]) -> Subassembly fails Problem {
-  Subassembly { piece: assemble(parts, default_symmetry_tolerance).piece }
+  Subassembly { piece: assemble(parts, default_symmetry_tolerance).whole.to_piece() }
 }
 
 // Returns exactly six times the volume of a closed mesh, which is a whole number if the vertices
@@ -227,18 +227,19 @@ pub fn weld_integers(vertices: [IntegerVertex], triangles: [Triangle]) -> List<T
   welding.by_position(vertices, triangles)
 }
 
-data Assembly { properties: Properties, piece: Piece }
+data Assembly { properties: Properties, whole: Body }
 
 fn assemble(parts: [Part], symmetry_tolerance: F64) -> Assembly fails Problem {
   proved require 0.0 <= symmetry_tolerance < 1.0
 
   var pieces = List<Piece>()
+  pieces.reserve(parts.size)
   for index, part in parts { pieces.push(part.to_piece(index)) }
 
   whole = body.combine(pieces) else fail :no_mass
   if body.is_one_point(pieces) { fail :all_at_one_point }
-  if whole.is_misplaced { fail :out_of_range }
-  if not (is_in_range(whole.variance_noise) and whole.center.is_finite()) { fail :out_of_range }
+  if whole.is_misplaced() { fail :out_of_range }
+  if not (is_in_range(whole.noise.variance) and whole.center.is_finite()) { fail :out_of_range }
 
   found = principal.of(whole.covariance) else fail :out_of_range
   proof axes_are_units(found.axes)
@@ -258,13 +259,13 @@ fn assemble(parts: [Part], symmetry_tolerance: F64) -> Assembly fails Problem {
     fail :out_of_range
   }
 
-  Assembly { properties, piece: whole.as_piece }
+  Assembly { properties, whole }
 }
 
 // Real matter is spread out with no negative variance in any direction.
 fn could_be_real(whole: Body, found: Principal) -> Bool {
   [long, _, short] = found.variances
-  long > whole.variance_noise and short >= -whole.variance_noise
+  long > whole.noise.variance and short >= -whole.noise.variance
 }
 
 // An assembly needn't have any volume, but cavities can't take all that there is.
@@ -278,8 +279,8 @@ fn describe(whole: Body, found: Principal, symmetry_tolerance: F64) -> Propertie
   proved require is_right_handed_frame(found.axes), is_descending(found.variances)
   proved require is_in_range(whole.mass), found.variances[0] > 0.0
   proved require 0.0 <= symmetry_tolerance < 1.0,
-    is_in_range(whole.variance_noise),
-    found.variances[2] >= -whole.variance_noise
+    is_in_range(whole.noise.variance),
+    found.variances[2] >= -whole.noise.variance
   proved require is_symmetric(whole.covariance), keeps_signs(found, whole.covariance)
 
   claim if is_in_range(result.principal_moments[2]) { has_real_moments(result.principal_moments) }
@@ -314,7 +315,7 @@ fn describe(whole: Body, found: Principal, symmetry_tolerance: F64) -> Propertie
       whole.mass * (long + short),
       whole.mass * (long + middle),
     ],
-    spin_axes: spin_axes(found, symmetry_tolerance, whole.variance_noise),
+    spin_axes: spin_axes(found, symmetry_tolerance, whole.noise.variance),
     equivalent_box: EquivalentBox {
       size: moments.box_size(Vec3 { x: long, y: middle, z: short }),
       turn: rotations.onto(found.axes),
@@ -393,7 +394,7 @@ fn Part.to_piece(self, index: Int) -> Piece fails Problem {
 }
 
 // A weighed solid is given a density of 1 here, and is scaled afterward.
-fn Part.solid_piece(self, shape: Moments, unit: Quat) -> Piece fails Problem {
+inline fn Part.solid_piece(self, shape: Moments, unit: Quat) -> Piece fails Problem {
   density = if @mass is none { @density } else { 1.0 }
   has_usable_mass = density == 0.0 or is_in_range(density * shape.volume)
   if not (is_in_range(shape.volume) and has_usable_mass) { fail :out_of_range }

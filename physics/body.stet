@@ -23,17 +23,16 @@ pub data Piece {
 // The center and the covariance are those of the mass, and not of the volume. Each noise is how far
 // rounding may have moved that total. It's large where cavities nearly cancel the solids.
 //
-// `is_misplaced` means that rounding in the pieces' positions may have cost the covariance more
-// than half of its digits. `as_piece` is the whole body, as one piece of a larger assembly.
+// `center_terms` add up to the center, and keep the digits that it has lost if it's far away.
 pub data Body {
   volume: F64,
   mass: F64,
   center: Vec3,
   covariance: Mat3,
   volume_noise: F64,
-  variance_noise: F64,
-  is_misplaced: Bool,
-  as_piece: Piece,
+  mass_noise: F64,
+  noise: Noise,
+  center_terms: (Vec3, Position, Position),
 }
 
 // A negative density makes a cavity.
@@ -148,39 +147,44 @@ pub fn combine(pieces: [Piece]) -> Body? {
     noise.add(piece, arm, offsets[index], heaviest, mass)
   }
 
-  shape = moments.of_covariance(volume.value(), covariance.value())
   to_center = Position.sum(heaviest.shape.offset, center_offset)
-  (at, rest) = heaviest.shape.anchor.split_sum(heaviest.at)
-
-  // A use of the whole has all of this noise, and adds that of one more piece. It mustn't multiply
-  // it, or the noise would grow exponentially with the depth.
-  gross_spread = (noise.spread + rounding * shape.gross_spread) / (mass_noise / mass + rounding)
-  as_piece = Piece {
-    shape: Moments { ..shape, anchor: rest.plus(to_center), gross_spread },
-    at,
-    mass,
-    volume_noise: volume_noise + rounding * shape.volume,
-    mass_noise: mass_noise + rounding * mass,
-    center_noise: noise.center,
-    variance_noise: noise.variance - noise.spread,
-  }
-
   Body {
-    volume: shape.volume,
+    volume: volume.value(),
     mass,
     center: Position.of(heaviest.at).plus(heaviest.shape.anchor).plus(to_center).rounded,
-    covariance: shape.covariance,
+    covariance: covariance.value(),
     volume_noise,
-    variance_noise: noise.variance,
-    is_misplaced: noise.placement > 1e8 * noise.spread,
-    as_piece,
+    mass_noise,
+    noise,
+    center_terms: (heaviest.at, heaviest.shape.anchor, to_center),
+  }
+}
+
+// Whether rounding in the pieces' positions may have cost the covariance more than half its digits.
+pub fn Body.is_misplaced(self) -> Bool { @noise.placement > 1e8 * @noise.spread }
+
+// Returns the whole body, as one piece of a larger assembly. That has all of the body's noise, and
+// adds that of one more piece. Multiplying it would make it grow exponentially with the depth.
+pub fn Body.to_piece(self) -> Piece {
+  (start, anchor, to_center) = @center_terms
+  (at, rest) = anchor.split_sum(start)
+  shape = moments.of_covariance(@volume, @covariance)
+  gross_spread = (@noise.spread + rounding * shape.gross_spread) / (@mass_noise / @mass + rounding)
+  Piece {
+    shape: Moments { ..shape, anchor: rest.plus(to_center), gross_spread },
+    at,
+    mass: @mass,
+    volume_noise: @volume_noise + rounding * @volume,
+    mass_noise: @mass_noise + rounding * @mass,
+    center_noise: @noise.center,
+    variance_noise: @noise.variance - @noise.spread,
   }
 }
 
 // How far rounding may have moved a body's center and its variances. `spread` is the part of
 // `variance` that's in proportion to the pieces' `mass_noise`, and `placement` is the part that's
 // from their `center_noise`.
-type Noise { center: F64 = 0.0, variance: F64 = 0.0, spread: F64 = 0.0, placement: F64 = 0.0 }
+pub data Noise { center: F64 = 0.0, variance: F64 = 0.0, spread: F64 = 0.0, placement: F64 = 0.0 }
 
 // `arm` runs to the piece from the center, and `offset` from the heaviest piece. `mass` is the
 // body's.
@@ -194,10 +198,12 @@ inline fn Noise.add(edit self, piece: Piece, arm: Vec3, offset: Vec3, heaviest: 
   @variance += share_of(2.0 * distance * arm_noise + piece.variance_noise, weight, mass)
 
   // A piece that's out of place takes the center with it, by its share of the mass.
-  reach = distance + (1.0 - piece.mass / mass).abs() * piece.center_noise
-  placement = share_of(2.0 * reach * piece.center_noise, weight, mass)
-  @placement += placement
-  @variance += placement
+  if piece.center_noise != 0.0 {
+    reach = distance + (1.0 - piece.mass / mass).abs() * piece.center_noise
+    placement = share_of(2.0 * reach * piece.center_noise, weight, mass)
+    @placement += placement
+    @variance += placement
+  }
 
   offset_noise = piece.center_noise + piece.anchor_noise() + rounding * offset.max_abs_component()
   @center += share_of(offset_noise, weight, mass) + share_of(distance, piece.mass_noise, mass)
