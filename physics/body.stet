@@ -138,14 +138,19 @@ pub fn combine(pieces: [Piece]) -> Body? {
   center_offset = mean_offset.value()
 
   // This is the parallel axis theorem, which shifts each piece's spread to the common center.
-  var covariance = SymmetricSum.new(), noise = Noise {}
+  var covariance = SymmetricSum.new(), noise = Noise {}, mean_arm = 0.0
   for index, piece in pieces {
     if piece.mass == 0.0 { continue }
     arm = offsets[index] - center_offset
     spread = piece.shape.covariance + outer_square(arm)
     covariance.add(map_elements(spread, element => share_of(element, piece.mass, mass)))
     noise.add(piece, arm, offsets[index], heaviest, mass)
+    mean_arm += share_of(arm.length(), piece.mass.abs(), mass)
   }
+
+  // The offsets are rounded in proportion to the heaviest piece's distance. The noise so far covers
+  // that, unless it's one of hundreds of pieces, and far from the rest.
+  noise.variance = max(noise.variance, 4.0 * F64.epsilon() * center_offset.length() * mean_arm)
 
   to_center = Position.sum(heaviest.shape.offset, center_offset)
   Body {

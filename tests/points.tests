@@ -1,4 +1,4 @@
-import mass { Part, Vec3, measure }
+import mass { Part, Quat, Vec3, measure }
 import math { tau }
 import random
 import vectors { vec3 }
@@ -63,4 +63,19 @@ test "a point needs a good mass and placement, and can't have a density or be a 
   expect measure([cube, point(1.0, along_x * F64.infinity())]) fails :bad_placement(1)
   expect measure([cube, Part { ..point(1.0), density: 1.0 }]) fails :unused_density(1)
   expect measure([cube, Part { ..point(1.0), is_cavity: true }]) fails :bad_cavity(1)
+}
+
+// Each point of a heap is rounded in the same way, so the errors don't average out.
+test "three heaps keep their symmetry when the heaviest part is far from them" {
+  turn = Quat {
+    parts: [-0.13350021222002226, -0.018802208961032418, -0.15728754458354952, -0.9783071085269045],
+  }
+
+  var parts = List<Part>()
+  for at in [along_x, vec3(0.0, 1.0, 0.0), vec3(0.0, 0.0, 1.0)] {
+    parts.grow_by(100_000, point(1.0, turn.rotate(at)))
+  }
+
+  parts.push(point(1.01, turn.rotate(vec3(1.0, 1.0, 1.0) * F64(100_000).sqrt() * 1.1)))
+  expect measure(parts, symmetry_tolerance: 0.0).spin_axes is :only_one(_)
 }
