@@ -190,6 +190,10 @@ pub fn measure(parts: [Part], symmetry_tolerance: F64 = default_symmetry_toleran
 
 // Fails just when `measure(parts)` would, with the same problem.
 pub fn Subassembly.new(parts: [Part]) -> Subassembly fails Problem {
+  claim if succeeds and has_no_volume(:subassembly(result)) {
+    every part in parts { has_no_volume(part.shape) }
+  }
+
   Subassembly { piece: assemble(parts, default_symmetry_tolerance).whole.to_piece() }
 }
 
@@ -234,7 +238,14 @@ fn assemble(parts: [Part], symmetry_tolerance: F64) -> Assembly fails Problem {
 
   var pieces = List<Piece>()
   pieces.reserve(parts.size)
-  for index, part in parts { pieces.push(part.to_piece(index)) }
+  for index, part in parts {
+    invariant pieces.size == index
+    invariant every i in 0..index {
+      if pieces[i].shape.volume == 0.0 { has_no_volume(parts[i].shape) }
+    }
+
+    pieces.push(part.to_piece(index))
+  }
 
   whole = body.combine(pieces) else fail :no_mass
   if body.is_one_point(pieces) { fail :all_at_one_point }
@@ -369,6 +380,7 @@ fn is_tie(larger: F64, smaller: F64, tolerance: F64, noise: F64) -> Bool {
 
 fn Part.to_piece(self, index: Int) -> Piece fails Problem {
   claim if succeeds { is_valid(self) }
+  claim if succeeds and result.shape.volume == 0.0 { has_no_volume(@shape) }
 
   if not @shape.has_positive_sizes() { fail :bad_size(index) }
   if @is_cavity and not @shape.is_solid() { fail :bad_cavity(index) }

@@ -1,6 +1,6 @@
 // Laws that compare two calls. This file is only here for its proofs, and users can't import it.
 
-import ./mass { IntegerVertex, Triangle, six_times_volume }
+import ./mass { IntegerVertex, Part, Subassembly, Triangle, measure, six_times_volume }
 import ./mesh/edges { are_within, is_closed }
 import ./mesh/exact { is_shifted, shift_is_irrelevant }
 
@@ -16,4 +16,9 @@ pub proof fn volume_ignores_position(
   }
 
   shift_is_irrelevant(moved, vertices, triangles)
+}
+
+pub proof fn grouping_fails_as_measuring_does(parts: [Part]) {
+  claim (Subassembly.new(parts) succeeds) == (measure(parts) succeeds)
+  claim if measure(parts) fails problem { Subassembly.new(parts) fails same and same == problem }
 }
