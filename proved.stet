@@ -18,7 +18,11 @@ pub proof fn volume_ignores_position(
   shift_is_irrelevant(moved, vertices, triangles)
 }
 
-pub proof fn grouping_fails_as_measuring_does(parts: [Part]) {
-  claim (Subassembly.new(parts) succeeds) == (measure(parts) succeeds)
-  claim if measure(parts) fails problem { Subassembly.new(parts) fails same and same == problem }
+pub proof fn grouping_fails_as_measuring_does(parts: [Part], tolerance: F64) {
+  require 0.0 <= tolerance < 1.0
+
+  claim (Subassembly.new(parts) succeeds) == (measure(parts, tolerance) succeeds)
+  claim if measure(parts, tolerance) fails problem {
+    Subassembly.new(parts) fails same and same == problem
+  }
 }
