@@ -1,7 +1,7 @@
 // Times each call on a cube whose faces are cut into three million triangles, and on a million
-// parts.
+// parts, uses of a subassembly or levels of them.
 
-import mass { IntegerVertex, Mesh, Part, Triangle }
+import mass { IntegerVertex, Mesh, Part, Quat, Subassembly, Triangle }
 import vectors { vec3 }
 
 const side = 500
@@ -59,5 +59,20 @@ fn main() {
   Console.print("six times the cube's volume is {exact}")
   Console.print(
     "the block's box is {block.equivalent_box.size}, and its axes are {block.spin_axes}"
+  )
+
+  group = timed("Subassembly.new", () => Subassembly.new(parts))
+  turn = Quat { parts: [0.1, 0.2, 0.3, 0.4] }
+  copies = parts.map(part => Part { shape: :subassembly(group), at: part.at * 200.0, turn })
+  _ = timed("measure, with each part a use of that", () => mass.measure(copies))
+
+  nested = timed("a million levels", () => {
+    var outer = copies[1]
+    for _ in 0..1_000_000 { outer.shape = :subassembly(Subassembly.new([outer])) }
+    mass.measure([outer])
+  })
+
+  Console.print(
+    "the nested box is {nested.equivalent_box.size}, and its axes are {nested.spin_axes}"
   )
 }
