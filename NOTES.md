@@ -1,7 +1,10 @@
 # Notes
 
 ## Open questions about the spec
-None.
+- **Does "wherever placed" reach past 32 digits?** A use costs the same at any depth, so it can't keep
+  every digit of its parts' positions. Beside other parts, a turned use whose contents are more than
+  about 1e20 times their size from its own origin keeps fewer than 12 digits. From about 1e24, where
+  fewer than half would be left, it's refused as out of range, and not answered wrongly.
 
 ## Rules that must always hold
 1. A mesh with an unmatched edge is never measured. I'm told every such edge, and no other.
@@ -23,7 +26,8 @@ None.
 - A mesh that's inside out is refused.
 - Coordinates are taken as exact, and the default tolerance for symmetry is one part in a million.
 - A weighed shape acts as if its density were its mass over its volume.
-- A part has a density or a mass, and is refused if it's given one that it has no use for.
+- A solid with both a density and a mass is refused, and so is one with neither. So is any other part
+  with a density, and a data sheet's part with a second mass.
 - A point mass, a data sheet and a subassembly can't be cavities.
 - Every number has to be finite, and no mass or volume negative. A density or a mass of 0 adds only the
   part's volume, but is refused for a cavity or a data sheet.
@@ -39,8 +43,10 @@ None.
   that leave it so, they're blamed instead.
 - An assembly with no mass is refused, since it has no center.
 - Cavities that leave so little that rounding could explain it are refused, even if they're inside their
-  material. That's a corner a few thousandths as wide as the cube that it's cut from.
-- An assembly whose mass is spread over more than about 1e154 is refused as out of range.
+  material. That's a corner a few thousandths as wide as the cube that it's cut from. Each level
+  of subassembly adds its own rounding to that.
+- An assembly whose mass is spread over more than about 1e154, or less than about 1e-147, is refused as
+  out of range. So is a part whose own mass or volume is above 0 but below about 2e-308.
 - A `turn` of any length but 0 is normalized.
 - A mesh may have several shells, and one that faces inward is a hollow. A stray inward shell outside
   the rest is refused only if no real body could have the mesh's totals.
