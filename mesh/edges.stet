@@ -151,7 +151,6 @@ fn fan_ends(triangles: [Triangle], vertex_count: Size) -> List<Int> {
       ends[v] == if v <= vertex { corners_up_to(triangles, v) } else { corner_count(triangles, v) }
     }
 
-    proof counts_add_up(triangles, vertex + 1)
     ends[vertex + 1] += ends[vertex]
   }
 

@@ -69,12 +69,6 @@ proof fn add_holds(
   claim holds(after, ends, pushed(filled, vertex, corner))
 }
 
-proof fn counts_add_up(triangles: [Triangle], vertex: Int) {
-  claim corners_up_to(triangles, vertex)
-    == corners_up_to(triangles, vertex - 1) + corner_count(triangles, vertex)
-  claim corners_up_to(triangles, -1) == 0
-}
-
 proof fn ends_rise(triangles: [Triangle], vertex_count: Int, ends: [Int]) {
   require ends.size == vertex_count + 1
   require every v in 0..=vertex_count { ends[v] == corners_up_to(triangles, v) }
