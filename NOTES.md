@@ -1,10 +1,10 @@
 # Notes
 
 ## Open questions about the spec
-- **Does "wherever placed" reach past 32 digits?** A use costs the same at any depth, so it can't keep
-  every digit of its parts' positions. Beside other parts, a turned use whose contents are more than
-  about 1e20 times their size from its own origin keeps fewer than 12 digits. From about 1e24, where
-  fewer than half would be left, it's refused as out of range, and not answered wrongly.
+- **Is a refusal right when rounding leaves a sheet that no body has?** To 1 digit, a disc's 0.833,
+  0.833 and 1.67 are 0.8, 0.8 and 2, which isn't accepted as a data sheet. The ticket asks for the
+  nearest numbers, but rules 6 and 8 outrank it, so I'm refused and told to ask for more digits. The line
+  is the 1% that any data sheet is allowed, so 0.833, 0.833 and 1.67 themselves are given to me.
 
 ## Rules that must always hold
 1. A mesh with an unmatched edge is never measured. I'm told every such edge, and no other.
@@ -15,9 +15,10 @@
 6. With any mix of parts, I never get numbers that no real body has, such as a NaN or a negative mass.
    I get a refusal.
 7. Grouping parts into subassemblies, however deep and wherever placed, changes the totals by no more
-   than rounding, and never names a spin axis that symmetry leaves free.
+   than rounding, and never names a spin axis that symmetry leaves free. A position is kept to 32 digits.
 8. Any tensor that I get back is accepted as a data sheet, with its mass, center and volume, and gives
    those same totals to within rounding.
+9. Every number on a sheet that I ask for prints with no more significant digits than I asked for.
 
 ## Other rules
 - A cavity's density is that of the material it's cut from. A weighed cavity's mass is what it takes away.
@@ -38,6 +39,9 @@
   that's a little below 0.
 - Making a subassembly is refused just when measuring its parts would be, for the same reason. Each use
   costs the same however many parts it holds. A weighed use scales every mass inside by one factor.
+- 32 digits of a position are enough. So beside other parts, a turned use whose contents are more than
+  about 1e20 times their size from its own origin keeps fewer than 12 digits. From about 1e24, where
+  fewer than half would be left, it's refused as out of range, and not answered wrongly.
 - The total volume may be 0 only if no part has any.
 - An assembly whose mass is all at one point, with no inertia, has its own refusal. If it's cavities
   that leave it so, they're blamed instead.
@@ -59,3 +63,11 @@
 - The largest component of each of the first two spin axes is positive, and the third makes a
   right-handed frame.
 - A side of the equivalent box can be 0 if the body is thinner than rounding can resolve.
+- A result's data sheet has each number rounded to the nearest with 1 to 15 significant digits, and a
+  tie goes away from zero. Any other count of digits has its own refusal. The result stays unrounded.
+- A number is rounded as it prints, so 2.675 is a tie, though its float is a little less.
+- On that sheet, dust is 0, and a 0 is never negative. Dust is an entry off the diagonal that's less than
+  1e-12 times the largest principal moment, or a coordinate of the center that's less than 1e-12 times the
+  equivalent box's longest side. That's judged by size, before rounding.
+- A rounded sheet that wouldn't be accepted as a part is refused: as too few digits if no real body could
+  have it, and as out of range if rounding takes it past what floats hold.
