@@ -1,0 +1,86 @@
+import random
+
+test "a number goes to the nearest, and a tie goes away from zero" {
+  expect rounded(123.99999999999997, 15) == 124.0
+  expect rounded(123.99999999999949, 15) == 123.999999999999
+  expect rounded(0.30000000000000004, 15) == 0.3
+  expect rounded(1234.56, 4) == 1235.0
+  expect rounded(1234.56, 1) == 1000.0
+  expect rounded(0.5, 15) == 0.5
+  expect rounded(9.96, 2) == 10.0
+  expect rounded(-999.5, 3) == -1000.0
+  expect rounded(1.449, 2) == 1.4
+  expect rounded(12.5, 2) == 13.0
+  expect rounded(-0.125, 2) == -0.13
+  expect rounded(12.499999999999998, 2) == 12.0
+  expect rounded(2.675, 3) == 2.68
+  expect rounded(9.99999999999999e22, 3) == 1e23
+  expect rounded(3.8833333333333334e-28, 3) == 3.88e-28
+  expect rounded(1.7976931348623157e308, 6) == 1.79769e308
+  expect rounded(2.2250738585072014e-308, 1) == 2e-308
+  expect rounded(5e-324, 1) == 5e-324
+}
+
+test "a 0 is never negative" {
+  expect rounded(each(0.0, -0.0), each(1, 15)) is some(zero) and zero.bits() == 0
+}
+
+test "a number that isn't finite, or that rounds up past the largest float, has no answer" {
+  number = each(F64.nan(), F64.infinity(), -F64.infinity(), 1.5e308, F64.min_value())
+  expect rounded(number, 1) is none
+}
+
+// Rounds as a person would, on the printed number, and types the answer back in.
+fn by_hand(number: F64, digits: Digits) -> F64? {
+  var text = "0" + number.abs().without_exponent()
+  if not text.contains(".") { text.add(".") }
+  var written = text.into_bytes(), seen = 0, carries = false, last = 0
+  for index, byte in copy written {
+    if byte == '.' or (byte == '0' and seen == 0) { continue }
+    seen += 1
+    if seen <= digits { last = index } else { written[index] = '0' }
+    if seen == digits + 1 { carries = byte >= '5' }
+  }
+
+  for index in reverse 0..=last {
+    if not carries or written[index] == '.' { continue }
+    carries = written[index] == '9'
+    written[index] = if carries { '0' } else { written[index] + 1 }
+  }
+
+  typed = try concat([written, "0"]).to_float()
+  if typed.is_finite() { typed.copysign(number) } else { none }
+}
+
+fn printed_digits(number: F64) -> Int {
+  "{number.abs()}".cut('e').0.replace(".", "").trim_chars("0").size
+}
+
+fn expect_rounded_as_by_hand(number: F64) {
+  for digits in 1..=15 {
+    answer = rounded(number, digits)
+    expect answer == by_hand(number, digits)
+    if answer is some(nearest) { expect printed_digits(nearest) <= digits }
+  }
+}
+
+test "any float is rounded as it would be by hand, and prints no longer than asked" (seed: u32) {
+  var rng = random.new(seed)
+  size = (1.0 + rng.float()).ldexp(rng.below(2098) - 1074)
+  expect_rounded_as_by_hand(each(size, -size))
+}
+
+test "so is a tie of any length, and the float on each side of it" (seed: u32) {
+  var rng = random.new(seed)
+  tie = F64.from_decimal(10 * rng.below(Int(10).pow(1 + rng.below(15))) + 5, rng.below(610) - 320)
+  expect_rounded_as_by_hand(tie.nextafter(each(0.0, tie, F64.infinity())))
+}
+
+test "so is each power of ten, and the float on each side of it" {
+  for exponent in -323..=308 {
+    power = F64.from_decimal(1, exponent)
+    for toward in [0.0, power, F64.infinity()] {
+      expect_rounded_as_by_hand(power.nextafter(toward))
+    }
+  }
+}
