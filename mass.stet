@@ -19,6 +19,7 @@ import ./mesh/edges { are_within, is_closed, lists_unmatched }
 import ./mesh/mesh
 import ./mesh/weld as welding { is_weld }
 import ./physics/body { Body, Piece }
+import ./physics/digits as significant { Digits, rounded }
 import ./physics/moments {
   Moments, diagonal_sum, is_finite, is_in_range, is_symmetric, outer_square, rounding,
 }
@@ -158,6 +159,18 @@ pub Problem is Shown {
   }
 }
 
+// Why a result wasn't turned into a data sheet.
+pub type SheetProblem = bad_digits | out_of_range
+
+pub SheetProblem is Shown {
+  fn text(self) -> Text {
+    match self {
+      :bad_digits => "a data sheet needs 1 to 15 significant digits"
+      :out_of_range => "the rounded data sheet is too large or too small for 64-bit floats"
+    }
+  }
+}
+
 // Returns the mass properties of the parts, taken together as one rigid body.
 //
 // Two principal moments count as equal if the matching sides of the equivalent box differ by no
@@ -197,6 +210,17 @@ pub fn Subassembly.new(parts: [Part]) -> Subassembly fails Problem {
   Subassembly { piece: assemble(parts, default_symmetry_tolerance).whole.to_piece() }
 }
 
+// Returns the totals as a data sheet in the assembly's axes, with the signs of `inertia`. Each
+// number is rounded to the nearest with 1 to 15 significant `digits`, and a tie goes away from
+// zero.
+//
+// Dust becomes 0. That's an entry off the diagonal below 1e-12 of the largest principal moment, or
+// a coordinate of the center below 1e-12 of the equivalent box's longest side.
+pub fn Properties.to_data_sheet(self, digits: Int) -> DataSheet fails SheetProblem {
+  count = Digits.of(digits) else fail :bad_digits
+  @rounded_sheet(count) else fail :out_of_range
+}
+
 // Returns exactly six times the volume of a closed mesh, which is a whole number if the vertices
 // are. It's negative if the mesh is inside out, and 0 if it's flat or empty. It fails only with
 // `bad_triangle` or `unmatched_edges`.
@@ -229,6 +253,30 @@ pub fn weld_integers(vertices: [IntegerVertex], triangles: [Triangle]) -> List<T
   claim if succeeds { is_weld(result, vertices, triangles) }
 
   welding.by_position(vertices, triangles)
+}
+
+// Returns none if a rounded number isn't finite.
+fn Properties.rounded_sheet(self, digits: Digits) -> DataSheet? {
+  (Mat3 { x, y, z }, most, longest) = (@inertia, @principal_moments[2], @equivalent_box.size.x)
+  DataSheet {
+    mass: try rounded(@mass, digits),
+    center: Vec3 {
+      x: try rounded(without_dust(@center.x, longest), digits),
+      y: try rounded(without_dust(@center.y, longest), digits),
+      z: try rounded(without_dust(@center.z, longest), digits),
+    },
+    xx: try rounded(x.x, digits),
+    yy: try rounded(y.y, digits),
+    zz: try rounded(z.z, digits),
+    xy: try rounded(without_dust(x.y, most), digits),
+    xz: try rounded(without_dust(x.z, most), digits),
+    yz: try rounded(without_dust(y.z, most), digits),
+    volume: try rounded(@volume, digits),
+  }
+}
+
+fn without_dust(number: F64, scale: F64) -> F64 {
+  if number.abs() < 1e-12 * scale { 0.0 } else { number }
 }
 
 data Assembly { properties: Properties, whole: Body }

@@ -148,6 +148,11 @@ pub fn as_sheet(body: Properties) -> Part {
   Part { shape: :data_sheet(sheet) }
 }
 
+pub fn numbers_on(sheet: DataSheet) -> [F64; 11] {
+  DataSheet { mass: weight, center, xx, yy, zz, xy, xz, yz, volume } = sheet
+  [weight, center.x, center.y, center.z, xx, yy, zz, xy, xz, yz, volume]
+}
+
 pub fn is_along(axis: Vec3, direction: Vec3) -> Bool {
   is_close(axis.length(), 1.0) and axis.cross(direction).length() <= 1e-9 * direction.length()
 }

@@ -1,4 +1,4 @@
-import mass { MeshProblem, Problem }
+import mass { MeshProblem, Problem, SheetProblem }
 
 fn about_parts(problem: Problem) -> Text { "{problem}" }
 
@@ -25,4 +25,11 @@ test about_meshes {
   :too_thin        => "the mesh is empty, flat or too thin for 64-bit floats"
   :inside_out      => "the mesh, or a piece of it, is inside out"
   :out_of_range    => "the mesh is too large or too small for 64-bit floats"
+}
+
+fn about_sheets(problem: SheetProblem) -> Text { "{problem}" }
+
+test about_sheets {
+  :bad_digits   => "a data sheet needs 1 to 15 significant digits"
+  :out_of_range => "the rounded data sheet is too large or too small for 64-bit floats"
 }
