@@ -159,13 +159,15 @@ pub Problem is Shown {
   }
 }
 
-// Why a result wasn't turned into a data sheet.
-pub type SheetProblem = bad_digits | out_of_range
+// Why a result wasn't turned into a data sheet. `too_few_digits` means that rounding left an
+// inertia that no real body has, by more than a data sheet is allowed.
+pub type SheetProblem = bad_digits | too_few_digits | out_of_range
 
 pub SheetProblem is Shown {
   fn text(self) -> Text {
     match self {
       :bad_digits => "a data sheet needs 1 to 15 significant digits"
+      :too_few_digits => "no real body could have the rounded inertia, so it needs more digits"
       :out_of_range => "the rounded data sheet is too large or too small for 64-bit floats"
     }
   }
@@ -218,7 +220,15 @@ pub fn Subassembly.new(parts: [Part]) -> Subassembly fails Problem {
 // a coordinate of the center below 1e-12 of the equivalent box's longest side.
 pub fn Properties.to_data_sheet(self, digits: Int) -> DataSheet fails SheetProblem {
   count = Digits.of(digits) else fail :bad_digits
-  @rounded_sheet(count) else fail :out_of_range
+  sheet = @rounded_sheet(count) else fail :out_of_range
+
+  // Every sheet has to be accepted as a part, and rounding can spoil that. To 1 digit, a disc's
+  // 0.833, 0.833 and 1.67 would be 0.8, 0.8 and 2.
+  _ = measure([Part { shape: :data_sheet(sheet) }]) catch problem {
+    fail if problem is :bad_data_sheet(_) { :too_few_digits } else { :out_of_range }
+  }
+
+  sheet
 }
 
 // Returns exactly six times the volume of a closed mesh, which is a whole number if the vertices

@@ -1,4 +1,5 @@
 import random
+import /tests/helpers { printed_digits }
 
 test "a number goes to the nearest, and a tie goes away from zero" {
   expect rounded(123.99999999999997, 15) == 124.0
@@ -50,10 +51,6 @@ fn by_hand(number: F64, digits: Digits) -> F64? {
 
   typed = try concat([written, "0"]).to_float()
   if typed.is_finite() { typed.copysign(number) } else { none }
-}
-
-fn printed_digits(number: F64) -> Int {
-  "{number.abs()}".cut('e').0.replace(".", "").trim_chars("0").size
 }
 
 fn expect_rounded_as_by_hand(number: F64) {

@@ -3,7 +3,9 @@
 
 import mass { DataSheet, Part, Properties, Subassembly, Vec3, measure }
 import random { Rng }
-import ./helpers { as_sheet, group, is_close, is_close_matrix, random_part, regrouped }
+import ./helpers {
+  as_sheet, group, is_close, is_close_matrix, numbers_on, printed_digits, random_part, regrouped,
+}
 
 fn extreme(edit rng: Rng) -> F64 {
   if rng.below(8) == 0 { 0.0 } else { (1.0 + rng.float()).ldexp(rng.below(2100) - 1075) }
@@ -82,6 +84,39 @@ test "any result is accepted as a data sheet, and gives the same totals" (seed: 
   for _ in 0..50 {
     body = measure(extreme_parts(edit rng)) catch _ { continue }
     expect_same_totals(measure([as_sheet(body)]), body, 1e-14)
+  }
+}
+
+// Only a body within a rounding of the ends of the range may be out of it afterward.
+fn is_near_the_limits(body: Properties) -> Bool {
+  (most, side) = (body.principal_moments[2], body.equivalent_box.size.x)
+  sizes = [body.mass, body.volume, most, body.center.max_abs_component()]
+  sizes.any(size => size > 5e307 or 0.0 < size < 1e-307) or not (1e-146 < side < 1e154)
+}
+
+test "any rounded sheet is accepted as a part, and gives the same totals to its digits" (
+  seed: u32,
+) {
+  var rng = random.new(seed)
+  for _ in 0..50 {
+    body = measure(extreme_parts(edit rng)) catch _ { continue }
+    digits = 1 + rng.below(15)
+    sheet = body.to_data_sheet(digits) catch problem {
+      expect match problem {
+        :bad_digits => false
+        :too_few_digits => digits <= 3
+        :out_of_range => is_near_the_limits(body)
+      }
+
+      continue
+    }
+
+    expect numbers_on(sheet).all(number => number.is_finite() and number.bits() != 1 << 63)
+    expect numbers_on(sheet).all(number => printed_digits(number) <= digits)
+
+    // That's half a unit in the last digit, as much again for mending, and the dust.
+    tolerance = F64.from_decimal(1, 1 - digits) + 3e-12
+    expect_same_totals(measure([Part { shape: :data_sheet(sheet) }]), body, tolerance)
   }
 }
 

@@ -153,6 +153,10 @@ pub fn numbers_on(sheet: DataSheet) -> [F64; 11] {
   [weight, center.x, center.y, center.z, xx, yy, zz, xy, xz, yz, volume]
 }
 
+pub fn printed_digits(number: F64) -> Int {
+  "{number.abs()}".cut('e').0.replace(".", "").trim_chars("0").size
+}
+
 pub fn is_along(axis: Vec3, direction: Vec3) -> Bool {
   is_close(axis.length(), 1.0) and axis.cross(direction).length() <= 1e-9 * direction.length()
 }

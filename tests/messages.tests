@@ -30,6 +30,7 @@ test about_meshes {
 fn about_sheets(problem: SheetProblem) -> Text { "{problem}" }
 
 test about_sheets {
-  :bad_digits   => "a data sheet needs 1 to 15 significant digits"
-  :out_of_range => "the rounded data sheet is too large or too small for 64-bit floats"
+  :bad_digits     => "a data sheet needs 1 to 15 significant digits"
+  :too_few_digits => "no real body could have the rounded inertia, so it needs more digits"
+  :out_of_range   => "the rounded data sheet is too large or too small for 64-bit floats"
 }

@@ -2,8 +2,9 @@
 
 import mass { DataSheet, Part, Properties, Vec3, measure }
 import math { pi, tau }
+import random
 import vectors { vec3 }
-import ./helpers { group, numbers_on, turn_about }
+import ./helpers { group, numbers_on, random_size, random_turn, turn_about }
 
 const up = vec3(0.0, 0.0, 1.0)
 
@@ -125,4 +126,30 @@ test "a number that rounds up past the largest float is refused" {
   heavy = measure([Part { shape: :box(1.0, 1.0, 1.0), mass: 1.7e308 }])
   expect heavy.to_data_sheet(1) fails :out_of_range
   expect heavy.to_data_sheet(2).mass == 1.7e308
+}
+
+test "so is a mass that rounds down to less than a part may have" {
+  light = measure([Part { shape: :box(100.0, 100.0, 100.0), mass: 2.3e-308 }])
+  expect light.to_data_sheet(1) fails :out_of_range
+  expect light.to_data_sheet(2).mass == 2.3e-308
+}
+
+test "a disc is refused if its rounded moments are more than 1% from a real body's" {
+  disc = measure([Part { shape: :cylinder(1.0, 0.001), mass: 10.0 / 3.0 }])
+  expect disc.to_data_sheet(each(1, 2)) fails :too_few_digits
+  expect_sheet(disc, 3, plain_sheet(3.33, 0.00314, 0.833, 0.833, 1.67))
+}
+
+// To 1 digit, the diagonal is 1, 2 and 3, as a plate's could be. With -2 for xy, it can't.
+test "a sheet is refused if its rounded entries would give it a negative moment" {
+  sheet = DataSheet { ..plain_sheet(1.0, 0.0, 1.4, 2.0, 3.4), xy: -1.6 }
+  expect measured(sheet).to_data_sheet(1) fails :too_few_digits
+  expect_sheet(measured(sheet), 2, sheet)
+}
+
+test "four digits are enough for a plate or a rod, however thin and tilted" (seed: u32) {
+  var rng = random.new(seed)
+  shape: mass.Shape = :box(random_size(edit rng), each(random_size(edit rng), 1e-9), 1e-9)
+  body = measure([Part { shape, mass: random_size(edit rng), turn: random_turn(edit rng) }])
+  for digits in 4..=15 { expect body.to_data_sheet(digits) succeeds }
 }
