@@ -219,6 +219,11 @@ pub fn Subassembly.new(parts: [Part]) -> Subassembly fails Problem {
 // Dust becomes 0. That's an entry off the diagonal below 1e-12 of the largest principal moment, or
 // a coordinate of the center below 1e-12 of the equivalent box's longest side.
 pub fn Properties.to_data_sheet(self, digits: Int) -> DataSheet fails SheetProblem {
+  claim (fails :bad_digits) == (digits < 1 or digits > 15)
+  claim if succeeds { is_sheet_of(self, digits, result) }
+  claim if succeeds { result.mass > 0.0 and has_real_numbers(result) }
+  claim if succeeds { measure([Part { shape: :data_sheet(result) }]) succeeds }
+
   count = Digits.of(digits) else fail :bad_digits
   sheet = @rounded_sheet(count) else fail :out_of_range
 

@@ -1,5 +1,5 @@
-// What the claims on `measure` mean by a valid part, and by the numbers of a real body. A NaN fails
-// each comparison.
+// What the claims in mass.stet mean by a valid part, by the numbers of a real body, and by a
+// result's data sheet. A NaN fails each comparison.
 
 part of mass
 
@@ -111,4 +111,26 @@ spec fn is_real_box(box: EquivalentBox) -> Bool {
   0.0 <= box.size.z <= box.size.y <= box.size.x
     and 0.0 < box.size.x < F64.infinity()
     and has_length_one(box.turn)
+}
+
+// A number whose size is less than `dust` counts as 0.
+spec fn is_rounding_of(shown: F64, number: F64, digits: Digits, dust: F64) -> Bool {
+  rounded(if -dust < number < dust { 0.0 } else { number }, digits) is some(nearest)
+    and identical(shown, nearest)
+}
+
+spec fn is_sheet_of(body: Properties, digits: Digits, sheet: DataSheet) -> Bool {
+  center_dust = 1e-12 * body.equivalent_box.size.x
+  entry_dust = 1e-12 * body.principal_moments[2]
+  is_rounding_of(sheet.mass, body.mass, digits, 0.0)
+    and is_rounding_of(sheet.volume, body.volume, digits, 0.0)
+    and is_rounding_of(sheet.center.x, body.center.x, digits, center_dust)
+    and is_rounding_of(sheet.center.y, body.center.y, digits, center_dust)
+    and is_rounding_of(sheet.center.z, body.center.z, digits, center_dust)
+    and is_rounding_of(sheet.xx, body.inertia.x.x, digits, 0.0)
+    and is_rounding_of(sheet.yy, body.inertia.y.y, digits, 0.0)
+    and is_rounding_of(sheet.zz, body.inertia.z.z, digits, 0.0)
+    and is_rounding_of(sheet.xy, body.inertia.x.y, digits, entry_dust)
+    and is_rounding_of(sheet.xz, body.inertia.x.z, digits, entry_dust)
+    and is_rounding_of(sheet.yz, body.inertia.y.z, digits, entry_dust)
 }
