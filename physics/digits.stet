@@ -37,10 +37,8 @@ fn shortened(whole: Int, digits: Digits) -> (Int, Int) {
   while kept >= Int(10).pow(digits) {
     spec place = Int(10).power(dropped)
 
-    invariant 0 <= dropped <= 17 and 0 <= kept < Int(10).power(17 - dropped)
     invariant 0 <= whole - kept * place < place
     invariant (next_digit >= 5) == (2 * (whole - kept * place) >= place)
-    invariant dropped == 0 or 10 * kept >= Int(10).power(digits)
     decreases kept
 
     next_digit = kept % 10

@@ -112,6 +112,7 @@ pub proof fn axes_are_units(axes: [Vec3; 3]) {
 
   claim is_unit(axes[0]) and is_unit(axes[2])
 
+  // The third axis is the cross product of the other two.
   cross_is_unit(axes[0], axes[1])
 }
 

@@ -50,7 +50,7 @@ proof fn sweep_shrinks(frame: Frame, limit: F64) {
   // A sweep is three steps, and 0.72 cubed is less than 0.4.
   step_shrinks(frame, limit)
   step_shrinks(frame.decoupled(), 0.72 * limit)
-  step_shrinks(frame.decoupled().decoupled(), 0.72 * (0.72 * limit))
+  step_shrinks(frame.decoupled().decoupled(), 0.72 * (0.72 * limit))  // This is the third.
   loosen(
     frame.decoupled().decoupled().decoupled(),
     0.72 * (0.72 * (0.72 * limit)),
