@@ -5,6 +5,8 @@
   0.833 and 1.67 are 0.8, 0.8 and 2, which isn't accepted as a data sheet. The ticket asks for the
   nearest numbers, but rules 6 and 8 outrank it, so I'm refused and told to ask for more digits. The line
   is the 1% that any data sheet is allowed, so 0.833, 0.833 and 1.67 themselves are given to me.
+  Of randomly turned boxes, it refuses about a tenth at 1 digit. Of thin plates, it refuses half at 1
+  digit, and a sixth at 2.
 
 ## Rules that must always hold
 1. A mesh with an unmatched edge is never measured. I'm told every such edge, and no other.
