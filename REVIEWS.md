@@ -42,3 +42,59 @@ user can't tell which way a tie will go.
    at (5, 0, 0), both of density 1, has a mass of 63. So has a mesh with such a stray inward shell.
 5. **Overlaps within a mesh count in full.** A unit cube whose triangles are all listed twice has a volume
    of 2. A cube of side 4, with a hollow of side 1 that faces outward by mistake, has 65 and not 63.
+
+## 2027-01-07, second review
+I looked where the first review didn't, again from another project. These all came out right:
+- 1,200 welded voxel meshes, up to the ends of Int, against exact fractions. Half were damaged, and
+  their unmatched edges were compared too.
+- 3,000 assemblies with a tetrahedron's, a cube's or an icosahedron's symmetry, at a tolerance of 0, and
+  5,000 boxes just on each side of a tolerance.
+- 20,000 turned data sheets built from known moments, for mending, refusal, the equivalent box and rule 8.
+- Thin hollow meshes nested up to 300 deep, against the same parts ungrouped.
+- README.md's advice on 32-bit coordinates, and a sheet's printed digits from 1e-150 to 1e307.
+- 150 mixed assemblies as JavaScript and as Wasm, which gave the native answers to the last digit.
+
+Nothing panicked, and I found no new wrong answer.
+
+### Bug: meshes that share one list of vertices take minutes
+- **Input:** a model with one list of vertices and many bodies, as an OBJ file or a grid of cells has.
+  A mesh has one density, so each body is a mesh of its own. I used 50,000 unit cubes, with 400,000
+  vertices in all. For each cube, I passed the whole list and that cube's 12 triangles, and then I
+  measured them together.
+- **Right answer:** about 0.1 s. README.md says that a mesh takes about 75 ns a triangle, and there are
+  600,000. Passing each cube just its own 8 vertices gives the same inertia in 0.12 s.
+- **What it did:** the right mass, after 290 s with `Mesh.from_integers`, or 84 s with `Mesh.new`. The
+  time goes as the square of the model's size.
+
+| Cubes | Own vertices, `new` | Shared, `new` | Shared, `from_integers` |
+|-|-|-|-|
+| 5,000 | 0.01 s | 0.7 s | 2.7 s |
+| 20,000 | 0.04 s | 13 s | 41 s |
+| 50,000 | 0.12 s | 84 s | 290 s |
+
+It takes tens of thousands of meshes to hurt, and a caller can get around it by renumbering each body's
+vertices. The owner may also want `Mesh.new` to go on refusing a bad vertex that no triangle uses. I
+count it because unused vertices are allowed, and nothing says that they cost anything.
+
+### The first review's bug is still there, and the order of the parts shows it too
+Three unit cubes of density 1 are at x = 0, 1 and 5, so `yy` and `zz` are exactly 14.5. To 2 digits,
+they should be 15. The sheet has 14 if the cubes are listed in that order, and 15 if it's reversed.
+Reversing 2,000 random lists of boxes at whole positions changed a sheet at 2 or 3 digits for 105 of them.
+
+### More gaps that could hurt, for the owner to decide
+1. **A text STL file can lose its symmetry where README.md says that the default is enough.** That advice
+   is for 32-bit floats "as an STL file" has, but a text one often has 7 digits, which is coarser. The
+   cube from (8, 8, 0) to (12, 12, 4) is turned 18° about z, and its coordinates are written with `%e`.
+   It's `:only_one`, as it is at 20 of the whole angles from 1° to 89°. In 32 bits, it's `:undetermined`
+   at all of them. README.md's 2e-7 × distance / thickness is too small for such a file too.
+2. **A data sheet with no `volume` can't be drilled.** A sheet has a mass of 10 and a diagonal of 5, 10
+   and 13. With a cavity of radius 0.1, height 1 and density 2 at its center, it's refused as
+   `:cavity_outside_material`. That follows from NOTES.md, but the message blames the hole, and the
+   cure is to give the sheet a volume.
+3. **A double-sided face in a mesh costs digits, with no warning.** A 1 × 1.1 × 1.2 box's mesh also has a
+   square floor, 0.8 below it, that's listed once each way and so adds nothing. If the floor is 200 wide,
+   the inertia keeps 8 digits, and if it's 2,000 wide, 4. At 600 wide, with all the vertices turned by the
+   quaternion [1, 2, 3, 4], the mesh is refused as `:too_thin`.
+4. **A mirrored copy that faces inward is called too thin.** A mesh has two unit cubes, and one is inside
+   out, as mirroring leaves it. It's rightly refused, but as "empty, flat or too thin", and not as "the
+   mesh, or a piece of it, is inside out".
