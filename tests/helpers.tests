@@ -153,6 +153,10 @@ pub fn numbers_on(sheet: DataSheet) -> [F64; 11] {
   [weight, center.x, center.y, center.z, xx, yy, zz, xy, xz, yz, volume]
 }
 
+pub fn entries_on(sheet: DataSheet) -> [F64; 6] {
+  [sheet.xx, sheet.yy, sheet.zz, sheet.xy, sheet.xz, sheet.yz]
+}
+
 pub fn printed_digits(number: F64) -> Int {
   "{number.abs()}".cut('e').0.replace(".", "").trim_chars("0").size
 }
