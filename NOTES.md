@@ -1,12 +1,11 @@
 # Notes
 
 ## Open questions about the spec
-- **Is a refusal right when rounding leaves a sheet that no body has?** To 1 digit, a disc's 0.833,
-  0.833 and 1.67 are 0.8, 0.8 and 2, which isn't accepted as a data sheet. The ticket asks for the
-  nearest numbers, but rules 6 and 8 outrank it, so I'm refused and told to ask for more digits. The line
-  is the 1% that any data sheet is allowed, so 0.833, 0.833 and 1.67 themselves are given to me.
-  Of randomly turned boxes, it refuses about a tenth at 1 digit. Of thin plates, it refuses half at 1
-  digit, and a sixth at 2.
+- **May dust stay on a sheet when nothing else makes it real?** Setting an entry to 0 as dust can itself
+  leave an excess of up to 2e-12, as it does for a rod that's a millionth of a radian from z toward both x
+  and y. A 0 has to stay 0, and steps in the 15th digit are too small to help, yet 15 digits have to be
+  enough. So at 15 digits, and only if no moves work, the tensor keeps its dust. With fewer digits, I'm
+  refused and told to ask for more.
 
 ## Rules that must always hold
 1. A mesh with an unmatched edge is never measured. I'm told every such edge, and no other.
@@ -20,7 +19,8 @@
    than rounding, and never names a spin axis that symmetry leaves free. A position is kept to 32 digits.
 8. Any tensor that I get back is accepted as a data sheet, with its mass, center and volume, and gives
    those same totals to within rounding.
-9. Every number on a sheet that I ask for prints with no more significant digits than I asked for.
+9. Every sheet that I get is a real body's: no principal moment exceeds the sum of the others by more
+   than 1e-12 of the largest. Every number on it prints with no more significant digits than I asked for.
 
 ## Other rules
 - A cavity's density is that of the material it's cut from. A weighed cavity's mass is what it takes away.
@@ -71,5 +71,9 @@
 - On that sheet, dust is 0, and a 0 is never negative. Dust is an entry off the diagonal that's less than
   1e-12 times the largest principal moment, or a coordinate of the center that's less than 1e-12 times the
   equivalent box's longest side. That's judged by size, before rounding.
-- A rounded sheet that wouldn't be accepted as a part is refused: as too few digits if no real body could
-  have it, and as out of range if rounding takes it past what floats hold.
+- If the nearest numbers aren't a real body's, as few of the tensor's six entries as will do each move one
+  step, to the next number up or down with that many digits. Entries of equal size stay so, and a 0 stays
+  0. That's judged after rounding, and the choice among equally few moves depends on the rounded numbers
+  alone. Mass, center and volume never move.
+- If no moves work, the sheet is refused as too few digits. 15 digits are always enough. A sheet that
+  rounding takes past what floats hold is refused as out of range.

@@ -19,16 +19,17 @@ import ./mesh/edges { are_within, is_closed, lists_unmatched }
 import ./mesh/mesh
 import ./mesh/weld as welding { is_weld }
 import ./physics/body { Body, Piece }
-import ./physics/digits as significant { Digits, rounded }
+import ./physics/digits as significant { Digits, max_digits, rounded }
 import ./physics/moments {
   Moments, diagonal_sum, is_finite, is_in_range, is_symmetric, outer_square, rounding,
 }
+import ./physics/moves { is_moved_from, made_real }
 import ./physics/principal {
   Principal, axes_are_units, is_descending, is_unit, is_right_handed_frame, keeps_signs,
   points_forward,
 }
 import ./physics/rotations { has_direction, has_length_one }
-import ./physics/sheets { has_real_numbers }
+import ./physics/sheets { entries_of, has_real_numbers, is_real }
 
 pub type Vec3 = moments.Vec3
 pub type Mat3 = moments.Mat3
@@ -160,7 +161,7 @@ pub Problem is Shown {
 }
 
 // Why a result wasn't turned into a data sheet. `too_few_digits` means that rounding left an
-// inertia that no real body has, by more than a data sheet is allowed.
+// inertia that no real body has, and that no step in the last digits would mend.
 pub type SheetProblem = bad_digits | too_few_digits | out_of_range
 
 pub SheetProblem is Shown {
@@ -218,20 +219,35 @@ pub fn Subassembly.new(parts: [Part]) -> Subassembly fails Problem {
 //
 // Dust becomes 0. That's an entry off the diagonal below 1e-12 of the largest principal moment, or
 // a coordinate of the center below 1e-12 of the equivalent box's longest side.
+//
+// The sheet is always a real body's. If the nearest numbers aren't, as few entries of the tensor as
+// will do are each moved one step in their last digit. 15 digits are always enough for that.
 pub fn Properties.to_data_sheet(self, digits: Int) -> DataSheet fails SheetProblem {
   claim (fails :bad_digits) == (digits < 1 or digits > 15)
-  claim if succeeds { is_sheet_of(self, digits, result) }
-  claim if succeeds { result.mass > 0.0 and has_real_numbers(result) }
+  claim if succeeds {
+    is_sheet_of(self, digits, 1e-12, result)
+      or (digits == 15 and is_unreal_without_dust(self) and is_sheet_of(self, digits, 0.0, result))
+  }
+
+  claim if succeeds {
+    result.mass > 0.0 and has_real_numbers(result) and is_real(entries_of(result))
+  }
+
   claim if succeeds { measure([Part { shape: :data_sheet(result) }]) succeeds }
 
   count = Digits.of(digits) else fail :bad_digits
-  sheet = @rounded_sheet(count) else fail :out_of_range
+  var real = made_real(@nearest_sheet(count, dust_fraction) else fail :out_of_range, count)
 
-  // Every sheet has to be accepted as a part, and rounding can spoil that. To 1 digit, a disc's
-  // 0.833, 0.833 and 1.67 would be 0.8, 0.8 and 2.
-  _ = measure([Part { shape: :data_sheet(sheet) }]) catch problem {
-    fail if problem is :bad_data_sheet(_) { :too_few_digits } else { :out_of_range }
+  // Setting an entry to 0 as dust can itself leave an excess of up to 2e-12. With no more digits to
+  // ask for, the entry has to stay.
+  if real is none and count == max_digits {
+    real = made_real(@nearest_sheet(count, 0.0) else fail :out_of_range, count)
   }
+
+  sheet = real else fail :too_few_digits
+
+  // Every sheet has to be accepted as a part, and rounding can take one out of range.
+  _ = measure([Part { shape: :data_sheet(sheet) }]) catch _ { fail :out_of_range }
 
   sheet
 }
@@ -270,28 +286,35 @@ pub fn weld_integers(vertices: [IntegerVertex], triangles: [Triangle]) -> List<T
   welding.by_position(vertices, triangles)
 }
 
-// Returns none if a rounded number isn't finite.
-fn Properties.rounded_sheet(self, digits: Digits) -> DataSheet? {
-  (Mat3 { x, y, z }, most, longest) = (@inertia, @principal_moments[2], @equivalent_box.size.x)
+const dust_fraction = 1e-12
+
+// An entry is dust below `entry_fraction` of the largest moment. Returns none if a rounded number
+// isn't finite.
+fn Properties.nearest_sheet(self, digits: Digits, entry_fraction: F64) -> DataSheet? {
+  claim if result is some(sheet) { is_nearest_to(self, digits, entry_fraction, sheet) }
+
+  Mat3 { x, y, z } = @inertia
+  least_entry = entry_fraction * @principal_moments[2]
+  least_offset = dust_fraction * @equivalent_box.size.x
   DataSheet {
     mass: try rounded(@mass, digits),
     center: Vec3 {
-      x: try rounded(without_dust(@center.x, longest), digits),
-      y: try rounded(without_dust(@center.y, longest), digits),
-      z: try rounded(without_dust(@center.z, longest), digits),
+      x: try rounded(without_dust(@center.x, least_offset), digits),
+      y: try rounded(without_dust(@center.y, least_offset), digits),
+      z: try rounded(without_dust(@center.z, least_offset), digits),
     },
     xx: try rounded(x.x, digits),
     yy: try rounded(y.y, digits),
     zz: try rounded(z.z, digits),
-    xy: try rounded(without_dust(x.y, most), digits),
-    xz: try rounded(without_dust(x.z, most), digits),
-    yz: try rounded(without_dust(y.z, most), digits),
+    xy: try rounded(without_dust(x.y, least_entry), digits),
+    xz: try rounded(without_dust(x.z, least_entry), digits),
+    yz: try rounded(without_dust(y.z, least_entry), digits),
     volume: try rounded(@volume, digits),
   }
 }
 
-fn without_dust(number: F64, scale: F64) -> F64 {
-  if number.abs() < 1e-12 * scale { 0.0 } else { number }
+fn without_dust(number: F64, least: F64) -> F64 {
+  if number.abs() < least { 0.0 } else { number }
 }
 
 data Assembly { properties: Properties, whole: Body }

@@ -119,9 +119,16 @@ spec fn is_rounding_of(shown: F64, number: F64, digits: Digits, dust: F64) -> Bo
     and identical(shown, nearest)
 }
 
-spec fn is_sheet_of(body: Properties, digits: Digits, sheet: DataSheet) -> Bool {
+spec fn is_nearest_to(
+  body: Properties,
+  digits: Digits,
+  entry_fraction: F64,
+  sheet: DataSheet,
+) -> Bool {
+  opaque
+
   center_dust = 1e-12 * body.equivalent_box.size.x
-  entry_dust = 1e-12 * body.principal_moments[2]
+  entry_dust = entry_fraction * body.principal_moments[2]
   is_rounding_of(sheet.mass, body.mass, digits, 0.0)
     and is_rounding_of(sheet.volume, body.volume, digits, 0.0)
     and is_rounding_of(sheet.center.x, body.center.x, digits, center_dust)
@@ -133,4 +140,19 @@ spec fn is_sheet_of(body: Properties, digits: Digits, sheet: DataSheet) -> Bool 
     and is_rounding_of(sheet.xy, body.inertia.x.y, digits, entry_dust)
     and is_rounding_of(sheet.xz, body.inertia.x.z, digits, entry_dust)
     and is_rounding_of(sheet.yz, body.inertia.y.z, digits, entry_dust)
+}
+
+spec fn is_sheet_of(
+  body: Properties,
+  digits: Digits,
+  entry_fraction: F64,
+  sheet: DataSheet,
+) -> Bool {
+  body.nearest_sheet(digits, entry_fraction) is some(nearest)
+    and is_nearest_to(body, digits, entry_fraction, nearest)
+    and is_moved_from(nearest, digits, sheet)
+}
+
+spec fn is_unreal_without_dust(body: Properties) -> Bool {
+  body.nearest_sheet(15, 1e-12) is some(nearest) and not is_real(entries_of(nearest))
 }

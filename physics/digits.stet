@@ -1,7 +1,9 @@
-// Rounds a number to so many significant digits.
+// Rounds a number to so many significant digits, and steps from one such number to the next.
 
 // A float can hold any decimal of up to 15 digits, and print it back unchanged.
-pub type Digits = Int where 1 <= it <= 15
+pub const max_digits = 15
+
+pub type Digits = Int where 1 <= it <= max_digits
 
 // Returns the nearest number with that many digits, as typing it would give. A tie goes away from
 // zero, and a 0 is never negative. Returns none if the number or the answer isn't finite.
@@ -47,4 +49,30 @@ fn shortened(whole: Int, digits: Digits) -> (Int, Int) {
   }
 
   (if next_digit >= 5 { kept + 1 } else { kept }, dropped)
+}
+
+pub type Step = down | up
+
+// Returns the next number with that many digits, given a positive one that has no more. Returns
+// none if the number or the answer isn't finite.
+pub fn stepped(number: F64, digits: Digits, step: Step) -> F64? {
+  claim if result is some(next) { next.is_finite() }
+
+  // The step down from a power of ten is a place further to the right, as from 1.0 to 0.99.
+  (whole, exponent) = try number.decimal_digits()
+  (least, change) = match step {
+    :down => (Int(10).pow(digits - 1) + 1, -1)
+    :up => (Int(10).pow(digits - 1), 1)
+  }
+
+  var padded = whole, zeros = 0
+  while 0 < padded < least {
+    decreases least - padded
+
+    padded *= 10
+    zeros += 1
+  }
+
+  next = F64.from_decimal(padded + change, exponent - zeros)
+  if next.is_finite() { next } else { none }
 }

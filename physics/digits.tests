@@ -81,3 +81,14 @@ test "so is each power of ten, and the float on each side of it" {
     }
   }
 }
+
+test "a step is one in the last digit, on each side of a power of ten" {
+  expect stepped(0.167, 3, :down) == 0.166
+  expect stepped(0.5, 3, :up) == 0.501
+  expect stepped(0.1, 1, :down) == 0.09
+  expect stepped(1.0, 15, :down) == 0.999999999999999
+  expect stepped(1.0, 15, :up) == 1.00000000000001
+  expect stepped(999.0, 3, :up) == 1000.0
+  expect stepped(1.7e308, 2, :down) == 1.6e308
+  expect stepped(1.7e308, 2, :up) is none
+}

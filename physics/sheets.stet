@@ -3,7 +3,7 @@
 import vectors { vec3 }
 import ./body { Piece }
 import ./moments { Mat3, Vec3, diagonal_sum, is_in_range, map_elements, outer_square, rounding }
-import ./principal
+import ./principal { Principal }
 
 // The six entries are those of the inertia tensor about `center`, in the part's own axes. They have
 // the signs of the tensor that `measure` returns, so `xy` is minus the integral of x times y. Many
@@ -20,10 +20,24 @@ pub data DataSheet {
   volume: F64 = 0.0,
 }
 
+// A sheet's xx, yy, zz, xy, xz and yz.
+pub type Entries = [F64; 6]
+
+pub fn entries_of(sheet: DataSheet) -> Entries {
+  [sheet.xx, sheet.yy, sheet.zz, sheet.xy, sheet.xz, sheet.yz]
+}
+
+pub fn with_entries(sheet: DataSheet, entries: Entries) -> DataSheet {
+  [xx, yy, zz, xy, xz, yz] = entries
+  DataSheet { ..sheet, xx, yy, zz, xy, xz, yz }
+}
+
 pub type Problem = unreal | out_of_range
 
-// A principal moment may exceed the sum of the other two by this fraction of the largest.
+// A principal moment may exceed the sum of the other two by these fractions of the largest, on a
+// sheet that we take and on one that we give.
 const max_excess = 0.01
+const max_real_excess = 1e-12
 
 // The mass is left out, since a bad one has a refusal of its own.
 pub spec fn has_real_numbers(sheet: DataSheet) -> Bool {
@@ -39,22 +53,38 @@ pub fn to_piece(sheet: DataSheet) -> Piece fails Problem {
     has_real_numbers(sheet) and identical(result.shape.volume, sheet.volume)
   }
 
-  DataSheet { mass, center, xx, yy, zz, xy, xz, yz, volume } = sheet
-  tensor = Mat3 { x: vec3(xx, xy, xz), y: vec3(xy, yy, yz), z: vec3(xz, yz, zz) }
+  (DataSheet { mass, center, volume, .. }, tensor) = (sheet, tensor_of(entries_of(sheet)))
   if not (moments.is_finite(tensor) and center.is_finite()) { fail :unreal }
   if not (volume >= 0.0 and volume.is_finite()) { fail :unreal }
 
-  // Scaling by a power of two is exact, and keeps the verdict the same in any units.
-  largest = tensor.x.abs().max(tensor.y.abs()).max(tensor.z.abs()).max_abs_component()
-  ((_, exponent), (mass_fraction, mass_exponent)) = (largest.frexp(), mass.frexp())
-  scaled = map_elements(tensor, entry => entry.ldexp(-exponent))
+  ((scaled, exponent), (mass_fraction, mass_exponent)) = (rescaled(tensor), mass.frexp())
   real = mended(second_moments(scaled)) else fail :unreal
   covariance = map_elements(real / mass_fraction, entry => entry.ldexp(exponent - mass_exponent))
 
   if not (is_in_range(mass) and (volume == 0.0 or is_in_range(volume))) { fail :out_of_range }
-  if not (largest == 0.0 or is_in_range(diagonal_sum(covariance))) { fail :out_of_range }
+  is_point = entries_of(sheet).all(entry => entry == 0.0)
+  if not (is_point or is_in_range(diagonal_sum(covariance))) { fail :out_of_range }
 
   Piece.with_mass(moments.of_covariance(volume, covariance), center, mass)
+}
+
+// Whether a real body could have this inertia, with no mending.
+pub fn is_real(entries: Entries) -> Bool {
+  (scaled, _) = rescaled(tensor_of(entries))
+  principal.of(second_moments(scaled)) is some(found) and not has_excess(found, max_real_excess)
+}
+
+fn tensor_of(entries: Entries) -> Mat3 {
+  [xx, yy, zz, xy, xz, yz] = entries
+  Mat3 { x: vec3(xx, xy, xz), y: vec3(xy, yy, yz), z: vec3(xz, yz, zz) }
+}
+
+// Divides the tensor by a power of two that's near its largest entry, and returns the exponent too.
+// That's exact, and keeps each verdict the same in any units.
+fn rescaled(tensor: Mat3) -> (Mat3, Int) {
+  largest = tensor.x.abs().max(tensor.y.abs()).max(tensor.z.abs()).max_abs_component()
+  (_, exponent) = largest.frexp()
+  (map_elements(tensor, entry => entry.ldexp(-exponent)), exponent)
 }
 
 // Returns the mass times the covariance of a body with this inertia tensor.
@@ -69,15 +99,20 @@ fn second_moments(tensor: Mat3) -> Mat3 {
 // Returns a + b - moment. The large terms cancel first, which saves a thin wire's small moment.
 fn slack(moment: F64, a: F64, b: F64) -> F64 { (max(a, b) - moment) + min(a, b) }
 
-// A moment's excess over the other two is -2 times the second moment along its axis. So raising
-// that to 0 adds half of the excess to each of those two, and keeps the axes. Returns none if an
-// excess is too large.
+// Whether a moment exceeds the sum of the other two by more than this fraction of the largest. Its
+// excess is -2 times the second moment along its axis.
+fn has_excess(second: Principal, fraction: F64) -> Bool {
+  [long, middle, short] = second.variances
+  -2.0 * short > fraction * (long + middle)
+}
+
+// Raising a negative second moment to 0 adds half of the excess to each of the other two moments,
+// and keeps the axes. Returns none if an excess is too large.
 fn mended(second: Mat3) -> Mat3? {
   found = try principal.of(second)
-  [long, middle, short] = found.variances
 
   // Our own rounding mustn't refuse a sheet that's exactly at the limit.
-  if -2.0 * short > (max_excess + rounding) * (long + middle) { return none }
+  if has_excess(found, max_excess + rounding) { return none }
 
   var real = second
   for index, amount in found.variances {

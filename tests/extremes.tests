@@ -94,6 +94,12 @@ fn is_near_the_limits(body: Properties) -> Bool {
   sizes.any(size => size > 5e307 or 0.0 < size < 1e-307) or not (1e-146 < side < 1e154)
 }
 
+// This is README.md's rule for how many digits a slender part needs.
+fn is_too_slender(body: Properties, digits: Int) -> Bool {
+  size = body.equivalent_box.size
+  size.x > 1e6 * size.z or F64(digits) < 1.0 + 2.0 * (size.x / size.z).log10()
+}
+
 test "any rounded sheet is accepted as a part, and gives the same totals to its digits" (
   seed: u32,
 ) {
@@ -104,7 +110,7 @@ test "any rounded sheet is accepted as a part, and gives the same totals to its 
     sheet = body.to_data_sheet(digits) catch problem {
       expect match problem {
         :bad_digits => false
-        :too_few_digits => digits <= 3
+        :too_few_digits => digits < 15 and is_too_slender(body, digits)
         :out_of_range => is_near_the_limits(body)
       }
 
@@ -114,8 +120,9 @@ test "any rounded sheet is accepted as a part, and gives the same totals to its 
     expect numbers_on(sheet).all(number => number.is_finite() and number.bits() != 1 << 63)
     expect numbers_on(sheet).all(number => printed_digits(number) <= digits)
 
-    // That's half a unit in the last digit, as much again for mending, and the dust.
-    tolerance = F64.from_decimal(1, 1 - digits) + 3e-12
+    // That's half a unit in the last digit, a step if the entries may have moved, and the dust.
+    units = if is_too_slender(body, digits) { 1.5 } else { 0.5 }
+    tolerance = units * F64.from_decimal(1, 1 - digits) + 3e-12
     expect_same_totals(measure([Part { shape: :data_sheet(sheet) }]), body, tolerance)
   }
 }

@@ -77,6 +77,15 @@ test "every sheet is a real body's, with no more digits than were asked for" (se
   }
 }
 
+// Past a million to 1, setting dust to 0 can take more than the part has to spare.
+test "3 digits do at 10 to 1, and 2 more for each factor of ten, up to a million" (seed: u32) {
+  var rng = random.new(seed)
+  for digits in 1..=13 {
+    body = thin_body(edit rng, F64(10.0).pow(F64(digits - 1) / 2.0))
+    for more in digits..=15 { expect body.to_data_sheet(more) succeeds }
+  }
+}
+
 test "15 digits are enough for any part" (seed: u32) {
   var rng = random.new(seed)
   for _ in 0..50 {

@@ -2,9 +2,8 @@
 
 import mass { DataSheet, Part, Properties, Vec3, measure }
 import math { pi, tau }
-import random
 import vectors { vec3 }
-import ./helpers { group, numbers_on, random_size, random_turn, turn_about }
+import ./helpers { group, numbers_on, turn_about }
 
 const up = vec3(0.0, 0.0, 1.0)
 
@@ -134,22 +133,24 @@ test "so is a mass that rounds down to less than a part may have" {
   expect light.to_data_sheet(2).mass == 2.3e-308
 }
 
-test "a disc is refused if its rounded moments are more than 1% from a real body's" {
+test "only the tensor moves on a disc's sheet" {
   disc = measure([Part { shape: :cylinder(1.0, 0.001), mass: 10.0 / 3.0 }])
-  expect disc.to_data_sheet(each(1, 2)) fails :too_few_digits
-  expect_sheet(disc, 3, plain_sheet(3.33, 0.00314, 0.833, 0.833, 1.67))
+  expect_sheet(disc, 1, plain_sheet(3.0, 0.003, 0.8, 0.8, 1.0))
+  expect_sheet(disc, 2, plain_sheet(3.3, 0.0031, 0.83, 0.83, 1.6))
+  expect_sheet(disc, 3, plain_sheet(3.33, 0.00314, 0.833, 0.833, 1.66))
 }
 
 // To 1 digit, the diagonal is 1, 2 and 3, as a plate's could be. With -2 for xy, it can't.
-test "a sheet is refused if its rounded entries would give it a negative moment" {
+test "two entries move if one won't do" {
   sheet = DataSheet { ..plain_sheet(1.0, 0.0, 1.4, 2.0, 3.4), xy: -1.6 }
-  expect measured(sheet).to_data_sheet(1) fails :too_few_digits
+  expect_sheet(measured(sheet), 1, DataSheet { ..plain_sheet(1.0, 0.0, 2.0, 2.0, 4.0), xy: -2.0 })
   expect_sheet(measured(sheet), 2, sheet)
 }
 
-test "four digits are enough for a plate or a rod, however thin and tilted" (seed: u32) {
-  var rng = random.new(seed)
-  shape: mass.Shape = :box(random_size(edit rng), each(random_size(edit rng), 1e-9), 1e-9)
-  body = measure([Part { shape, mass: random_size(edit rng), turn: random_turn(edit rng) }])
-  for digits in 4..=15 { expect body.to_data_sheet(digits) succeeds }
+// The rod is a millionth of a radian from z toward both x and y, so its xy is just dust.
+test "dust stays at 15 digits if the sheet couldn't be real without it" {
+  end = vec3(0.99e-6, 0.99e-6, 1.0)
+  rod = measure([end, -end].map(at => Part { shape: :point, mass: 0.5, at }))
+  expect rod.to_data_sheet(14) fails :too_few_digits
+  expect rod.to_data_sheet(15).xy == -9.801e-13
 }
