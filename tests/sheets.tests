@@ -52,6 +52,17 @@ test "a disc's rounded sheet is mended" {
   expect disc.spin_axes == :only_one(up)
 }
 
+test "mending a strip's sheet leaves its small moment small" {
+  [least, middle, most] =
+    measure([with_tensor(diagonal(3.37e-5, 0.0833, 0.0834))]).principal_moments
+  expect is_close(least, 3.372681e-5, 1e-7) and is_close(middle, 0.08336627, 1e-7)
+  expect is_close(most, 0.0834)
+}
+
+test "a negative moment is raised to 0, and the others stay" {
+  expect has_moments(measure([with_tensor(diagonal(-0.001, 1.0, 1.0))]), 0.0, 1.0, 1.0)
+}
+
 test "a sheet that no body has is refused, even if the totals would look real" {
   skewed = Mat3 { x: vec3(2.0, 1.5, 0.0), y: vec3(1.5, 2.0, 0.0), z: vec3(0.0, 0.0, 2.0) }
   part = with_tensor(
