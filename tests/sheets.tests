@@ -107,6 +107,24 @@ test "half of each excess goes to each of the other two moments" (seed: u32) {
   }
 }
 
+// A turned sheet's own entries are rounded to a fraction of its largest moment.
+test "mending changes no positive moment by more than 1.1% of itself" (seed: u32) {
+  var rng = random.new(seed)
+  (turn, noise, orders) = each((Quat.identity(), 0.0, 100.0), (random_turn(edit rng), 1e-14, 12.0))
+  least = each(0.49, -0.005) * F64(10.0).pow(-orders * rng.float().powi(4))
+  excess = (0.01 + min(least, 0.0)) * each(1.0, F64(1e-18).pow(rng.float()))
+  given = [least, 1.0 - max(least, 0.0) - excess, 1.0]
+
+  var mixed = copy given
+  rng.shuffle(edit mixed)
+  body = measure([with_tensor(turned(diagonal(mixed[0], mixed[1], mixed[2]), turn))])
+  for i, moment in given {
+    if moment > 0.0 {
+      expect (body.principal_moments[i] - moment).abs() <= 0.011 * moment + noise
+    }
+  }
+}
+
 test "mending keeps a disc's or a rod's symmetry, with no tolerance" (seed: u32) {
   var rng = random.new(seed)
   tensor = each(diagonal(0.833, 0.833, 1.67), diagonal(1.0, 1.0, each(-0.004, 0.0, 1e-12)))
