@@ -21,6 +21,8 @@
    those same totals to within rounding.
 9. Every sheet that I get is a real body's: no principal moment exceeds the sum of the others by more
    than 1e-12 of the largest. Every number on it prints with no more significant digits than I asked for.
+10. Mending a sheet never changes a positive principal moment by more than 1.1% of itself, apart from
+    rounding.
 
 ## Other rules
 - A cavity's density is that of the material it's cut from. A weighed cavity's mass is what it takes away.
@@ -36,9 +38,9 @@
   part's volume, but is refused for a cavity or a data sheet.
 - A bad mass and a bad data sheet each have their own refusal, which names the part, even if the totals
   would look real. A data sheet's bad mass counts as a bad mass.
-- A data sheet's principal moment may exceed the sum of the other two by at most 1% of the largest. Half
-  of each such excess is added to each of those two, and the axes are kept. That also mends a moment
-  that's a little below 0.
+- A data sheet's principal moment may exceed the sum of the other two by at most 1% of the largest. To
+  mend it, a negative moment is first raised to 0. If the largest still exceeds the sum of the other two,
+  those two are scaled by one factor until they add up to it. The axes are kept.
 - Making a subassembly is refused just when measuring its parts would be, for the same reason. Each use
   costs the same however many parts it holds. A weighed use scales every mass inside by one factor.
 - 32 digits of a position are enough. So beside other parts, a turned use whose contents are more than

@@ -58,7 +58,7 @@ pub fn to_piece(sheet: DataSheet) -> Piece fails Problem {
   if not (volume >= 0.0 and volume.is_finite()) { fail :unreal }
 
   ((scaled, exponent), (mass_fraction, mass_exponent)) = (rescaled(tensor), mass.frexp())
-  real = mended(second_moments(scaled)) else fail :unreal
+  real = mended(scaled) else fail :unreal
   covariance = map_elements(real / mass_fraction, entry => entry.ldexp(exponent - mass_exponent))
 
   if not (is_in_range(mass) and (volume == 0.0 or is_in_range(volume))) { fail :out_of_range }
@@ -106,18 +106,22 @@ fn has_excess(second: Principal, fraction: F64) -> Bool {
   -2.0 * short > fraction * (long + middle)
 }
 
-// Raising a negative second moment to 0 adds half of the excess to each of the other two moments,
-// and keeps the axes. Returns none if an excess is too large.
-fn mended(second: Mat3) -> Mat3? {
+// Returns the second moments of the tensor once it's a real body's, or none if an excess is too
+// large. A negative moment is raised to 0, and then the two smaller ones are scaled by one factor
+// until they add up to the largest. The axes are kept.
+fn mended(tensor: Mat3) -> Mat3? {
+  second = second_moments(tensor)
   found = try principal.of(second)
+  ([long, middle, short], [first_axis, second_axis, _]) = (found.variances, found.axes)
 
   // Our own rounding mustn't refuse a sheet that's exactly at the limit.
   if has_excess(found, max_excess + rounding) { return none }
+  if short >= 0.0 { return second }
 
-  var real = second
-  for index, amount in found.variances {
-    if amount < 0.0 { real -= outer_square(found.axes[index]) * amount }
-  }
+  // The least moment is also middle + short, but those may cancel and leave none of its digits.
+  (least, between) = (max(first_axis.dot(tensor.apply(first_axis)), 0.0), long + short)
+  factor = (long + middle) / (least + between)
 
-  real
+  // The body is now flat, so its spread along each of these axes is its moment about the other.
+  outer_square(first_axis) * (between * factor) + outer_square(second_axis) * (least * factor)
 }

@@ -77,33 +77,29 @@ test "an excess of just 1% is mended and any more is refused, in any axes and un
   var rng = random.new(seed)
   (turn, unit) = (each(Quat.identity(), random_turn(edit rng)), each(1.0, 0.01, 1e-280, 1e306))
   body = measure([with_tensor(turned(diagonal(49.0, 50.0, 100.0), turn) * unit)])
-  expect is_close_matrix(body.inertia / unit, turned(diagonal(49.5, 50.5, 100.0), turn))
+  mended = diagonal(49.0 / 0.99, 50.0 / 0.99, 100.0)
+  expect is_close_matrix(body.inertia / unit, turned(mended, turn))
 
   too_much = turned(diagonal(49.0, 50.0 - 1e-10, 100.0), turn) * unit
   expect measure([with_tensor(too_much)]) fails :bad_data_sheet(0)
 }
 
 // A rod's least moment can be rounded to below 0, and then both of the others are in excess.
-test "half of each excess goes to each of the other two moments" (seed: u32) {
+test "a negative moment becomes 0, and then the two smaller ones are scaled alike" (seed: u32) {
   var rng = random.new(seed)
   least = each(rng.float(), 0.02 * (rng.float() - 0.7))
   given = [least, 1.0, 1.0 + least + 0.03 * (rng.float() - 0.3)]
-  var expected = copy given, is_refused = false
-  for i in 0..3 {
-    (j, k) = ((i + 1) % 3, (i + 2) % 3)
-    excess = max(given[i] - given[j] - given[k], 0.0)
-    if excess > 0.01 * max(given[1], given[2]) { is_refused = true }
-    expected[j] += excess / 2.0
-    expected[k] += excess / 2.0
-  }
+  [a, b, c] = given.sorted() else panic("there are three")
+  is_refused = c - a - b > 0.01 * c
+  factor = max(c / (max(a, 0.0) + b), 1.0)
+  expected = diagonal(max(a, 0.0) * factor, b * factor, c)
 
   turn = random_turn(edit rng)
-  parts = [with_tensor(turned(diagonal(given[0], given[1], given[2]), turn))]
+  parts = [with_tensor(turned(diagonal(a, b, c), turn))]
   if is_refused {
     expect measure(parts) fails :bad_data_sheet(0)
   } else {
-    mended = turned(diagonal(expected[0], expected[1], expected[2]), turn)
-    expect is_close_matrix(measure(parts).inertia, mended)
+    expect is_close_matrix(measure(parts).inertia, turned(expected, turn))
   }
 }
 
