@@ -12,7 +12,8 @@
 2. With integer vertices, six times my mesh's volume is exact, wherever the mesh sits.
 3. The totals are those of the body that I described, however I cut it into parts and wherever I put it.
 4. The box that I get back tumbles just as my assembly does.
-5. I'm never told that a spin axis is determined when symmetry leaves it free.
+5. I'm never told that a spin axis is determined when symmetry leaves it free. If I rounded my numbers,
+   that holds with the tolerance that README.md gives for them.
 6. With any mix of parts, I never get numbers that no real body has, such as a NaN or a negative mass.
    I get a refusal.
 7. Grouping parts into subassemblies, however deep and wherever placed, changes the totals by no more
@@ -29,7 +30,8 @@
 - Parts that overlap, and cavities that stick out, count in full. Such an assembly is refused only if no
   real body could have its totals, or if rounding could explain them.
 - A mesh that's inside out is refused.
-- Coordinates are taken as exact, and the default tolerance for symmetry is one part in a million.
+- Coordinates and data sheets are taken as exact, and the default tolerance for symmetry is one part in a
+  million.
 - A weighed shape acts as if its density were its mass over its volume.
 - A solid with both a density and a mass is refused, and so is one with neither. So is any other part
   with a density, and a data sheet's part with a second mass.

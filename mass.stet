@@ -119,7 +119,8 @@ pub data EquivalentBox { size: Vec3, turn: Quat }
 
 // This is loose enough to see the symmetry of a shape whose coordinates were once 32-bit floats,
 // but only if they're at most about five times its thickness. Rounding bends a shape that's farther
-// from the origin, or more slender, by more than this. README.md says what to pass then.
+// from the origin, or more slender, by more than this. So does writing its coordinates with 7
+// digits, or rounding its data sheet. README.md says what to pass then.
 pub const default_symmetry_tolerance = 1e-6
 
 // Why an assembly was refused. A number is the position of the part at fault, starting from 0.

@@ -10,13 +10,14 @@ import ./shapes { after, box_triangles, box_vertices, flipped, tetrahedron_trian
 const up = vec3(0.0, 0.0, 1.0)
 
 // These are the tolerances that README.md says to pass.
-fn tolerance_for_coordinates(vertices: [Vec3], thickness: F64, _digits: Digits) -> F64 {
+fn tolerance_for_coordinates(vertices: [Vec3], thickness: F64, digits: Digits) -> F64 {
   distance = vertices.map(vertex => vertex.length()).max() else 0.0
-  max(mass.default_symmetry_tolerance, 2e-7 * distance / thickness)
+  F64.from_decimal(2, 1 - digits) * distance / thickness
 }
 
-fn tolerance_for_sheet(_sheet: DataSheet, _digits: Digits) -> F64 {
-  mass.default_symmetry_tolerance
+fn tolerance_for_sheet(sheet: DataSheet, digits: Digits) -> F64 {
+  [least, _, most] = measure([Part { shape: :data_sheet(sheet) }]).principal_moments
+  F64.from_decimal(4, 1 - min(digits, 12)) * most / least
 }
 
 fn written(number: F64, digits: Digits) -> F64 { rounded(number, digits) else panic("it's finite") }
