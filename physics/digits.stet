@@ -19,6 +19,12 @@ pub fn rounded(number: F64, digits: Digits) -> F64? {
   if nearest.is_finite() { nearest } else { none }
 }
 
+// The number is at least the tie, or with up to 10 digits, is within 1e-12 of its own size from it.
+spec fn reaches_tie(whole: Int, digits: Digits, twice_the_tie: Int) -> Bool {
+  twice_the_gap = twice_the_tie - 2 * whole
+  twice_the_gap <= 0 or (digits <= 10 and twice_the_gap * 1_000_000_000_000 <= 2 * whole)
+}
+
 // Returns the leading digits, rounded half up, and how many were dropped after them.
 fn shortened(whole: Int, digits: Digits) -> (Int, Int) {
   proved require 0 <= whole < 100_000_000_000_000_000
@@ -28,8 +34,9 @@ fn shortened(whole: Int, digits: Digits) -> (Int, Int) {
   // A carry can make it a 1 and that many 0s, which is still one significant digit.
   claim 0 <= result.0 <= Int(10).power(digits)
 
-  // It's the nearest multiple of the unit, and the larger one in a tie.
-  claim -unit <= 2 * (whole - result.0 * unit) < unit
+  // It's the multiple of the unit that's between the last tie reached and the next one.
+  claim reaches_tie(whole, digits, (2 * result.0 - 1) * unit)
+  claim not reaches_tie(whole, digits, (2 * result.0 + 1) * unit)
 
   // No digit is dropped that there was room for.
   claim 0 <= result.1 <= 17

@@ -31,6 +31,14 @@ test "a number that isn't finite, or that rounds up past the largest float, has 
   expect rounded(number, 1) is none
 }
 
+// This moves the point to the front, so that a tiny number's tie is a float of its own.
+fn is_near_a_tie(number: F64, digits: Digits) -> Bool {
+  figures = number.abs().without_exponent().replace(".", "").trim_chars("0").pad_end(digits, '0')
+  size = "0.{figures}".to_float() else return false
+  tie = "0.{figures.first_bytes(digits)}5".to_float() else return false
+  digits <= 10 and (size - tie).abs() <= 1e-12 * size
+}
+
 // Rounds as a person would, on the printed number, and types the answer back in.
 fn by_hand(number: F64, digits: Digits) -> F64? {
   var text = "0" + number.abs().without_exponent()
@@ -40,7 +48,7 @@ fn by_hand(number: F64, digits: Digits) -> F64? {
     if byte == '.' or (byte == '0' and seen == 0) { continue }
     seen += 1
     if seen <= digits { last = index } else { written[index] = '0' }
-    if seen == digits + 1 { carries = byte >= '5' }
+    if seen == digits + 1 { carries = byte >= '5' or is_near_a_tie(number, digits) }
   }
 
   for index in reverse 0..=last {
@@ -71,6 +79,12 @@ test "so is a tie of any length, and the float on each side of it" (seed: u32) {
   var rng = random.new(seed)
   tie = F64.from_decimal(10 * rng.below(Int(10).pow(1 + rng.below(15))) + 5, rng.below(610) - 320)
   expect_rounded_as_by_hand(tie.nextafter(each(0.0, tie, F64.infinity())))
+}
+
+test "so is a number that's just near enough to a tie, or just too far" (seed: u32) {
+  var rng = random.new(seed)
+  tie = F64.from_decimal(10 * rng.below(Int(10).pow(1 + rng.below(12))) + 5, rng.below(590) - 300)
+  expect_rounded_as_by_hand(tie * each(1.0, -1.0) * (1.0 - each(0.99e-12, 1.01e-12)))
 }
 
 test "so is each power of ten, and the float on each side of it" {

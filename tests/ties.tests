@@ -2,7 +2,9 @@
 
 import mass { Part, measure }
 import math { tau }
+import random
 import vectors { vec3 }
+import /physics/digits as significant { rounded }
 import ./helpers { group, turn_about }
 
 fn diagonal_of(parts: [Part], digits: Int) -> [F64; 3] {
@@ -35,4 +37,23 @@ test "a lone box's tie goes up" {
 
 test "a mass of 12.4999999999 isn't near enough to a tie" {
   expect measure([Part { shape: :sphere(1.0), mass: 12.4999999999 }]).to_data_sheet(2).mass == 12.0
+}
+
+// The sides are whole and the mass is a multiple of 3, so the moments are whole quarters. The sides
+// are so alike that no entry has to move.
+test "a box's sheet is its exact moments rounded, however it's sliced and listed" (seed: u32) {
+  var rng = random.new(seed)
+  [x, y, z, third] = [0; 4].map(_ => F64(6 + rng.below(7))) else panic("there are four")
+  count = 1 + rng.below(7)
+  var slices = List.filled_by(count, i => Part {
+    shape: :box(x / F64(count), y, z),
+    mass: 3.0 * third / F64(count),
+    at: vec3(x * F64(i) / F64(count), 0.0, 0.0),
+  })
+
+  rng.shuffle(edit slices)
+  exact = [y * y + z * z, x * x + z * z, x * x + y * y].map(squares => third * squares / 4.0)
+  for digits in 2..=10 {
+    for i, moment in diagonal_of(slices, digits) { expect rounded(exact[i], digits) == moment }
+  }
 }
