@@ -71,7 +71,8 @@
 - A side of the equivalent box can be 0 if the body is thinner than rounding can resolve.
 - A result's data sheet has each number rounded to the nearest with 1 to 15 significant digits, and a
   tie goes away from zero. Any other count of digits has its own refusal. The result stays unrounded.
-- A number is rounded as it prints, so 2.675 is a tie, though its float is a little less.
+- With up to 10 digits, a number that's within 1e-12 of its own size from a tie counts as that tie. With
+  more, a number is rounded just as it prints.
 - On that sheet, dust is 0, and a 0 is never negative. Dust is an entry off the diagonal that's less than
   1e-12 times the largest principal moment, or a coordinate of the center that's less than 1e-12 times the
   equivalent box's longest side. That's judged by size, before rounding.

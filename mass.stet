@@ -216,7 +216,7 @@ pub fn Subassembly.new(parts: [Part]) -> Subassembly fails Problem {
 
 // Returns the totals as a data sheet in the assembly's axes, with the signs of `inertia`. Each
 // number is rounded to the nearest with 1 to 15 significant `digits`, and a tie goes away from
-// zero.
+// zero. With up to 10 digits, a number within 1e-12 of its own size from a tie counts as that tie.
 //
 // Dust becomes 0. That's an entry off the diagonal below 1e-12 of the largest principal moment, or
 // a coordinate of the center below 1e-12 of the equivalent box's longest side.

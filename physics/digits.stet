@@ -6,7 +6,8 @@ pub const max_digits = 15
 pub type Digits = Int where 1 <= it <= max_digits
 
 // Returns the nearest number with that many digits, as typing it would give. A tie goes away from
-// zero, and a 0 is never negative. Returns none if the number or the answer isn't finite.
+// zero, and with up to 10 digits, so does a number that's within 1e-12 of its own size from one. A
+// 0 is never negative. Returns none if the number or the answer isn't finite.
 //
 // This works on the digits that the number prints as, so 2.675 is a tie. Scaling the float by a
 // power of ten would round it again, and could leave a tail of 9s.
@@ -42,20 +43,21 @@ fn shortened(whole: Int, digits: Digits) -> (Int, Int) {
   claim 0 <= result.1 <= 17
   claim result.1 == 0 or 10 * whole >= Int(10).power(digits) * unit
 
-  var kept = whole, dropped = 0, next_digit = 0
+  var kept = whole, dropped = 0, place = 1
   while kept >= Int(10).pow(digits) {
-    spec place = Int(10).power(dropped)
-
+    invariant place == Int(10).power(dropped)
     invariant 0 <= whole - kept * place < place
-    invariant (next_digit >= 5) == (2 * (whole - kept * place) >= place)
     decreases kept
 
-    next_digit = kept % 10
     kept /= 10
+    place *= 10
     dropped += 1
   }
 
-  (if next_digit >= 5 { kept + 1 } else { kept }, dropped)
+  // A computed tie can come out a hair too small. With more than 10 digits, allowing for that would
+  // sway too many numbers that aren't ties.
+  slack = if digits <= 10 { whole / 1_000_000_000_000 } else { 0 }
+  (if 2 * (whole - kept * place + slack) >= place { kept + 1 } else { kept }, dropped)
 }
 
 pub type Step = down | up

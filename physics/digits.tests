@@ -13,7 +13,9 @@ test "a number goes to the nearest, and a tie goes away from zero" {
   expect rounded(1.449, 2) == 1.4
   expect rounded(12.5, 2) == 13.0
   expect rounded(-0.125, 2) == -0.13
-  expect rounded(12.499999999999998, 2) == 12.0
+  expect rounded(12.499999999999998, 2) == 13.0
+  expect rounded(1.0000000004999998, 10) == 1.000000001
+  expect rounded(1.0000000000499998, 11) == 1.0
   expect rounded(2.675, 3) == 2.68
   expect rounded(9.99999999999999e22, 3) == 1e23
   expect rounded(3.8833333333333334e-28, 3) == 3.88e-28
