@@ -37,6 +37,19 @@ pub Problem is Shown {
   }
 }
 
+spec fn is_used(triangles: [Triangle], index: Int) -> Bool {
+  any triangle in triangles {
+    triangle[0] == index or triangle[1] == index or triangle[2] == index
+  }
+}
+
+// Only the vertices that the triangles use have to be.
+spec fn are_finite(vertices: [Vec3], triangles: [Triangle]) -> Bool {
+  every index in 0..vertices.size {
+    if is_used(triangles, index) { vertices[index].is_finite() }
+  }
+}
+
 // Triangles go counterclockwise as seen from outside. The mesh may have several shells, and one
 // that faces inward is a hollow. Edges are matched by index, so `weld` a mesh that repeats
 // vertices.
@@ -45,7 +58,12 @@ pub fn Mesh.new(vertices: [Vec3], triangles: [Triangle]) -> Mesh fails Problem {
     are_within(triangles, vertices.size) and is_closed(triangles)
   }
 
-  claim if vertices.all(vertex => vertex.is_finite()) and are_within(triangles, vertices.size) {
+  claim if succeeds { are_finite(vertices, triangles) }
+  claim if fails :bad_vertex(index) {
+    vertices.get(index) is some(vertex) and not vertex.is_finite() and is_used(triangles, index)
+  }
+
+  claim if are_finite(vertices, triangles) and are_within(triangles, vertices.size) {
     if is_closed(triangles) {
       never (fails :unmatched_edges(_))
     } else {

@@ -1,6 +1,11 @@
 // Meshes that share one list of vertices, as the bodies in an OBJ file do.
 
-import mass { IntegerVertex, Mesh, Part, Triangle, Vec3, measure, six_times_volume }
+import arrays
+import mass {
+  Edge, IntegerVertex, Mesh, MeshProblem, Part, Properties, Triangle, Vec3, measure,
+  six_times_volume,
+}
+import random
 import vectors { vec3 }
 import ./shapes { after, box_triangles }
 
@@ -34,4 +39,62 @@ test "a vertex that isn't finite only spoils the mesh that uses it" {
   floats[9].x = F64.nan()
   expect Mesh.new(floats, cube_triangles(0)) succeeds
   expect Mesh.new(floats, cube_triangles(1)) fails :bad_vertex(9)
+}
+
+type Outcome = measured(Properties) | exact(Text) | refused(MeshProblem)
+
+fn outcomes(integers: [IntegerVertex], floats: [Vec3], triangles: [Triangle]) -> List<Outcome> {
+  [
+    measured(Mesh.new(floats, triangles)) catch MeshProblem(problem) { :refused(problem) },
+    measured(Mesh.from_integers(integers, triangles)) catch MeshProblem(problem) {
+      :refused(problem)
+    },
+    Outcome.exact("{six_times_volume(integers, triangles)}") catch problem { :refused(problem) },
+  ]
+}
+
+fn measured(mesh: Mesh) -> Outcome {
+  :measured(measure([Part { shape: :mesh(mesh), density: 1.0 }]))
+}
+
+fn renumbered(outcome: Outcome, places: [u32]) -> Outcome {
+  match outcome {
+    :refused(:bad_vertex(index)) => :refused(:bad_vertex(places[index]))
+    :refused(:unmatched_edges(found)) => :refused(:unmatched_edges(found.map(edge => Edge {
+      from: places[edge.from],
+      to: places[edge.to],
+    })))
+    else => outcome
+  }
+}
+
+test "unused vertices change no answer, and a refusal has the numbers from my list" (seed: u32) {
+  var rng = random.new(seed)
+  var integers =
+    cubes(2).map(at => arrays.map(at, n => 9 * n + rng.below(3) + (1 << 60) * Int(seed % 2)))
+  var floats = as_floats(integers), triangles = cube_triangles(0) + cube_triangles(1)
+
+  // Some meshes have vertices that aren't finite, open edges, or an index that's past the end.
+  for _ in 0..rng.below(3) * rng.below(2) { floats[rng.below(16)].y = F64.infinity() }
+  for _ in 0..rng.below(4) * rng.below(2) { triangles[rng.below(24)][0] = u32(rng.below(17)) }
+  rng.shuffle(edit triangles)
+
+  var all_integers = List<IntegerVertex>(), all_floats = List<Vec3>(), places = List<u32>()
+  most_unused = each(2, 20, 2000)
+  for index in 0..=16 {
+    unused = rng.below(most_unused)
+    all_integers.grow_by(unused, [Int.min_value(), Int.max_value(), 0])
+    all_floats.grow_by(unused, vec3(F64.nan(), F64.infinity(), 1e308))
+    places.push(u32(all_floats.size))
+    if index < 16 {
+      all_integers.push(integers[index])
+      all_floats.push(floats[index])
+    }
+  }
+
+  expect outcomes(
+    all_integers,
+    all_floats,
+    triangles.map(corners => arrays.map(corners, i => places[i])),
+  ) == outcomes(integers, floats, triangles).map(outcome => renumbered(outcome, places))
 }
