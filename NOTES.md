@@ -30,14 +30,17 @@
 - Parts that overlap, and cavities that stick out, count in full. Such an assembly is refused only if no
   real body could have its totals, or if rounding could explain them.
 - A mesh that's inside out is refused.
+- Making a mesh, or asking for its exact volume, ignores the vertices that no triangle uses, and its time
+  doesn't grow with them. Of the used ones that aren't finite, the first in my list is named. Welding
+  refuses any vertex that isn't finite.
 - Coordinates and data sheets are taken as exact, and the default tolerance for symmetry is one part in a
   million.
 - A weighed shape acts as if its density were its mass over its volume.
 - A solid with both a density and a mass is refused, and so is one with neither. So is any other part
   with a density, and a data sheet's part with a second mass.
 - A point mass, a data sheet and a subassembly can't be cavities.
-- Every number has to be finite, and no mass or volume negative. A density or a mass of 0 adds only the
-  part's volume, but is refused for a cavity or a data sheet.
+- Every number that's used has to be finite, and no mass or volume negative. A density or a mass of 0 adds
+  only the part's volume, but is refused for a cavity or a data sheet.
 - A bad mass and a bad data sheet each have their own refusal, which names the part, even if the totals
   would look real. A data sheet's bad mass counts as a bad mass.
 - A data sheet's principal moment may exceed the sum of the other two by at most 1% of the largest. To

@@ -20,7 +20,7 @@ pub spec fn sides(triangles: [Triangle]) -> [Edge] {
   ])
 }
 
-pub spec fn opposite(edge: Edge) -> Edge { Edge { from: edge.to, to: edge.from } }
+pub fn opposite(edge: Edge) -> Edge { Edge { from: edge.to, to: edge.from } }
 
 pub spec fn is_unmatched(triangles: [Triangle], edge: Edge) -> Bool {
   sides(triangles).count_of(edge) > sides(triangles).count_of(opposite(edge))
@@ -54,11 +54,83 @@ data Corner { previous: u32, next: u32 }
 // The corners at vertex v are corners[starts[v]..starts[v + 1]].
 data Fans { starts: List<Int>, corners: List<Corner> }
 
+// The two ways of finding the edges take about the same time on a large mesh with this many.
+const max_vertices_per_triangle = 16
+
 // Returns each edge that more triangles run along forward than backward, ordered by its vertices.
 pub fn unmatched(triangles: [Triangle], vertex_count: Size) -> List<Edge> {
   proved require are_within(triangles, vertex_count)
 
   claim lists_unmatched(result, triangles)
+
+  var found = if vertex_count > max_vertices_per_triangle * triangles.size {
+    unmatched_by_map(triangles)
+  } else {
+    unmatched_by_fans(triangles, vertex_count)
+  }
+
+  found.sort_by(edge => (edge.from, edge.to))
+  found
+}
+
+// How many more sides run along the edge than back, if it goes from a lower vertex to a higher.
+spec fn upward_surplus(listed: [Edge], edge: Edge) -> Int {
+  if edge.from < edge.to { listed.count_of(edge) - listed.count_of(opposite(edge)) } else { 0 }
+}
+
+// This takes no time for a vertex that isn't used.
+fn unmatched_by_map(triangles: [Triangle]) -> List<Edge> {
+  claim every edge: Edge { result.count_of(edge) == Int(is_unmatched(triangles, edge)) }
+
+  var surplus = Map<Edge, Int>()
+  surplus.reserve(3 * triangles.size / 2)
+  for index, [a, b, c] in triangles {
+    invariant every edge: Edge { (surplus.get(edge) else 0).abs() <= 3 * index }
+    invariant every edge: Edge {
+      (surplus.get(edge) else 0) == upward_surplus(sides(triangles[..index]), edge)
+    }
+
+    prove sides(triangles[..index + 1])
+      == sides(triangles[..index])
+        + [Edge { from: a, to: b }, Edge { from: b, to: c }, Edge { from: c, to: a }]
+    add_side(edit surplus, Edge { from: a, to: b })
+    add_side(edit surplus, Edge { from: b, to: c })
+    add_side(edit surplus, Edge { from: c, to: a })
+  }
+
+  var found = List<Edge>()
+  for edge, count in surplus {
+    invariant every other: Edge {
+      found.count_of(other)
+        == Int((surplus.get(other) else 0) > 0 and not _rest.has(other))
+          + Int((surplus.get(opposite(other)) else 0) < 0 and not _rest.has(opposite(other)))
+    }
+
+    if count > 0 { found.push(edge) }
+    if count < 0 { found.push(opposite(edge)) }
+  }
+
+  found
+}
+
+fn add_side(edit surplus: Map<Edge, Int>, side: Edge) {
+  proved require every edge: Edge { (surplus.get(edge) else 0).abs() < Int.max_value() }
+
+  claim every edge: Edge {
+    (surplus.get(edge) else 0)
+      == ((old surplus).get(edge) else 0)
+        + if edge.from < edge.to { Int(edge == side) - Int(edge == opposite(side)) } else { 0 }
+  }
+
+  if side.from < side.to { surplus.get_or_insert(side, 0) += 1 }
+  if side.from > side.to { surplus.get_or_insert(opposite(side), 0) -= 1 }
+}
+
+// This is faster for each triangle, but visits every vertex.
+fn unmatched_by_fans(triangles: [Triangle], vertex_count: Size) -> List<Edge> {
+  proved require are_within(triangles, vertex_count)
+
+  claim every edge: Edge { result.count_of(edge) == Int(is_unmatched(triangles, edge)) }
 
   fans = group_corners(triangles, vertex_count)
   var found = List<Edge>(), surplus = List.filled(vertex_count, 0)
@@ -72,8 +144,6 @@ pub fn unmatched(triangles: [Triangle], vertex_count: Size) -> List<Edge> {
     proof fan_has_the_sides(triangles, vertex)
     if not fan.is_empty() { add_unmatched(edit found, u32(vertex), fan, edit surplus) }
   }
-
-  found.sort_by(edge => (edge.from, edge.to))
 
   found
 }

@@ -1,7 +1,8 @@
 const tetrahedron: List<Triangle> = [[0, 2, 1], [0, 1, 3], [1, 2, 3], [2, 0, 3]]
 
+// The longer list of vertices is too long to visit, or even to keep a count for.
 fn pairs(triangles: [Triangle]) -> List<(u32, u32)> {
-  unmatched(triangles, 6).map(edge => (edge.from, edge.to))
+  unmatched(triangles, each(6, 1 << 50)).map(edge => (edge.from, edge.to))
 }
 
 test "a closed mesh has no unmatched edges" {

@@ -43,6 +43,10 @@ spec fn is_used(triangles: [Triangle], index: Int) -> Bool {
   }
 }
 
+spec fn is_bad_vertex(vertices: [Vec3], triangles: [Triangle], index: Int) -> Bool {
+  vertices.get(index) is some(vertex) and not vertex.is_finite() and is_used(triangles, index)
+}
+
 // Only the vertices that the triangles use have to be.
 spec fn are_finite(vertices: [Vec3], triangles: [Triangle]) -> Bool {
   every index in 0..vertices.size {
@@ -52,16 +56,14 @@ spec fn are_finite(vertices: [Vec3], triangles: [Triangle]) -> Bool {
 
 // Triangles go counterclockwise as seen from outside. The mesh may have several shells, and one
 // that faces inward is a hollow. Edges are matched by index, so `weld` a mesh that repeats
-// vertices.
+// vertices. Vertices that no triangle uses are ignored, so many meshes can share one list.
 pub fn Mesh.new(vertices: [Vec3], triangles: [Triangle]) -> Mesh fails Problem {
   claim if succeeds {
     are_within(triangles, vertices.size) and is_closed(triangles)
   }
 
   claim if succeeds { are_finite(vertices, triangles) }
-  claim if fails :bad_vertex(index) {
-    vertices.get(index) is some(vertex) and not vertex.is_finite() and is_used(triangles, index)
-  }
+  claim if fails :bad_vertex(index) { is_bad_vertex(vertices, triangles, index) }
 
   claim if are_finite(vertices, triangles) and are_within(triangles, vertices.size) {
     if is_closed(triangles) {
@@ -71,7 +73,7 @@ pub fn Mesh.new(vertices: [Vec3], triangles: [Triangle]) -> Mesh fails Problem {
     }
   }
 
-  check_finite(vertices)
+  if first_bad_vertex(vertices, triangles) is some(index) { fail :bad_vertex(index) }
   check_closed(triangles, vertices.size)
   if triangles.is_empty() { fail :too_thin }
 
@@ -106,8 +108,12 @@ pub fn Mesh.from_integers(vertices: [IntegerVertex], triangles: [Triangle]) -> M
 
   // These differences are exact, so all that's summed is the same wherever the mesh sits.
   origin = Position.of_integers(vertices[triangles[0][0]])
-  arms = vertices.map(vertex => Position.of_integers(vertex).minus(origin))
-  found = tetrahedra.moments_of(arms, triangles, arm => arm)
+  found = if is_short(vertices.size, triangles) {
+    tetrahedra.moments_of(vertices.map(vertex => arm_to(vertex, origin)), triangles, arm => arm)
+  } else {
+    tetrahedra.moments_of(vertices, triangles, vertex => arm_to(vertex, origin))
+  }
+
   check_solid(found)
 
   // None means that the quotient is too large for a float.
@@ -130,10 +136,41 @@ pub fn six_times_volume(vertices: [IntegerVertex], triangles: [Triangle]) -> Int
 
 pub fn moments_of(mesh: Mesh) -> Moments { mesh.moments }
 
-pub fn check_finite(vertices: [Vec3]) fails Problem {
-  if vertices.find_where(vertex => not vertex.is_finite()) is some(index) {
-    fail :bad_vertex(index)
+inline fn arm_to(vertex: IntegerVertex, origin: Position) -> Position {
+  Position.of_integers(vertex).minus(origin)
+}
+
+// Whether it's quicker to go through the whole list of vertices than through every corner.
+fn is_short(vertex_count: Size, triangles: [Triangle]) -> Bool {
+  vertex_count <= 3 * triangles.size
+}
+
+// Of the vertices that are used and aren't finite, returns the first in the list.
+fn first_bad_vertex(vertices: [Vec3], triangles: [Triangle]) -> Int? {
+  claim (result is none) == are_finite(vertices, triangles)
+  claim if result is some(index) { is_bad_vertex(vertices, triangles, index) }
+
+  if is_short(vertices.size, triangles) and vertices.all(vertex => vertex.is_finite()) {
+    return none
   }
+
+  var first = vertices.size
+  for done, triangle in triangles {
+    invariant first == vertices.size or is_bad_vertex(vertices, triangles, first)
+    invariant if first == vertices.size { are_finite(vertices, triangles[..done]) }
+
+    for corner, index in triangle {
+      invariant first == vertices.size or is_bad_vertex(vertices, triangles, first)
+      invariant if first == vertices.size { are_finite(vertices, triangles[..done]) }
+      invariant if first == vertices.size {
+        every c in 0..corner { triangle[c] >= first or vertices[triangle[c]].is_finite() }
+      }
+
+      if index < first and not vertices[index].is_finite() { first = index }
+    }
+  }
+
+  if first < vertices.size { first } else { none }
 }
 
 fn check_closed(triangles: [Triangle], vertex_count: Size) fails Problem {

@@ -36,7 +36,9 @@ pub fn floats(vertices: [Vec3], triangles: [Triangle]) -> List<Triangle> fails P
     == (vertices.all(vertex => vertex.is_finite()) and are_within(triangles, vertices.size))
   claim if succeeds { is_weld(result, vertices, triangles) }
 
-  mesh.check_finite(vertices)
+  if vertices.find_where(vertex => not vertex.is_finite()) is some(index) {
+    fail :bad_vertex(index)
+  }
 
   keys = vertices.map(key_of)
   prove every i in 0..vertices.size {

@@ -39,6 +39,10 @@ test "a vertex that isn't finite only spoils the mesh that uses it" {
   floats[9].x = F64.nan()
   expect Mesh.new(floats, cube_triangles(0)) succeeds
   expect Mesh.new(floats, cube_triangles(1)) fails :bad_vertex(9)
+
+  // The triangles reach this one sooner, but the first in the list is named.
+  floats[10].x = F64.nan()
+  expect Mesh.new(floats, cube_triangles(1)) fails :bad_vertex(9)
 }
 
 type Outcome = measured(Properties) | exact(Text) | refused(MeshProblem)
