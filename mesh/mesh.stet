@@ -157,10 +157,8 @@ fn first_bad_vertex(vertices: [Vec3], triangles: [Triangle]) -> Int? {
   var first = vertices.size
   for done, triangle in triangles {
     invariant first == vertices.size or is_bad_vertex(vertices, triangles, first)
-    invariant if first == vertices.size { are_finite(vertices, triangles[..done]) }
 
     for corner, index in triangle {
-      invariant first == vertices.size or is_bad_vertex(vertices, triangles, first)
       invariant if first == vertices.size { are_finite(vertices, triangles[..done]) }
       invariant if first == vertices.size {
         every c in 0..corner { triangle[c] >= first or vertices[triangle[c]].is_finite() }

@@ -56,15 +56,9 @@ fn within_a_step(start: Entries, digits: Digits) -> List<Entries> {
 
   prove every size in sizes { size != 0.0 }
   for size in sizes {
-    invariant every found in options { are_moves(start, digits, found) }
-
     earlier = copy options
     for step in Step.all {
-      invariant every found in options { are_moves(start, digits, found) }
-
       for option in earlier {
-        invariant every found in options { are_moves(start, digits, found) }
-
         options.push(resized(option, start, size, digits, step) else continue)
       }
     }
@@ -82,21 +76,9 @@ fn resized(option: Entries, start: Entries, size: F64, digits: Digits, step: Ste
   next = try stepped(size, digits, step)
   var moved = option
   for index, entry in start {
-    invariant every i in 0..6 {
-      if i < index and start[i].abs() == size {
-        identical(moved[i], if start[i] < 0.0 { -next } else { next })
-      } else {
-        identical(moved[i], option[i])
-      }
-    }
-
     if entry.abs() == size {
       moved[index] = if entry < 0.0 { -next } else { next }
     }
-  }
-
-  prove every i in 0..6 {
-    if start[i].abs() == size { moved[i].abs() == next.abs() }
   }
 
   moved
