@@ -1,7 +1,6 @@
 // Checks that a mesh takes about as long in a list of two million vertices as with just its own.
 // A pass over the whole list would make even the largest of these meshes several times as slow.
 
-import arrays
 import mass { IntegerVertex, Mesh, Triangle, Vec3 }
 import vectors { vec3 }
 
@@ -36,7 +35,8 @@ fn model(count: Int, stride: Int) -> Model {
   }
 
   for index in 0..count {
-    triangles.append(cube.map(corners => arrays.map(corners, i => u32((8 * index + i) * stride))))
+    (first, gap) = (u32(8 * index * stride), u32(stride))
+    triangles.append(cube.map(([a, b, c]) => [first + a * gap, first + b * gap, first + c * gap]))
   }
 
   Model { floats: integers.map(([x, y, z]) => vec3(F64(x), F64(y), F64(z))), integers, triangles }

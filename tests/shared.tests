@@ -1,6 +1,5 @@
 // Meshes that share one list of vertices, as the bodies in an OBJ file do.
 
-import arrays
 import mass {
   Edge, IntegerVertex, Mesh, MeshProblem, Part, Properties, Triangle, Vec3, measure,
   six_times_volume,
@@ -74,9 +73,10 @@ fn renumbered(outcome: Outcome, places: [u32]) -> Outcome {
 
 test "unused vertices change no answer, and a refusal has the numbers from my list" (seed: u32) {
   var rng = random.new(seed)
-  var integers =
-    cubes(2).map(at => arrays.map(at, n => 9 * n + rng.below(3) + (1 << 60) * Int(seed % 2)))
-  var floats = as_floats(integers), triangles = cube_triangles(0) + cube_triangles(1)
+  lopsided: List<IntegerVertex> = cubes(2).map(([x, y, z]) => [9 * x, 9 * y + rng.below(3), 9 * z])
+  shift = rng.below(2) * (1 << 60)
+  integers: List<IntegerVertex> = lopsided.map(([x, y, z]) => [x + shift, y, z])
+  var floats = as_floats(lopsided), triangles = cube_triangles(0) + cube_triangles(1)
 
   // Some meshes have vertices that aren't finite, open edges, or an index that's past the end.
   for _ in 0..rng.below(3) * rng.below(2) { floats[rng.below(16)].y = F64.infinity() }
@@ -96,9 +96,7 @@ test "unused vertices change no answer, and a refusal has the numbers from my li
     }
   }
 
-  expect outcomes(
-    all_integers,
-    all_floats,
-    triangles.map(corners => arrays.map(corners, i => places[i])),
-  ) == outcomes(integers, floats, triangles).map(outcome => renumbered(outcome, places))
+  scattered: List<Triangle> = triangles.map(([a, b, c]) => [places[a], places[b], places[c]])
+  expect outcomes(all_integers, all_floats, scattered)
+    == outcomes(integers, floats, triangles).map(outcome => renumbered(outcome, places))
 }
